@@ -1,0 +1,16 @@
+# Notes
+
+## Open questions
+SPEC.md is a brief, so these were decided here.
+- **Which processor?** It has 16 registers of 32 bits, and each instruction takes one cycle. Only registers are hit by radiation, but a flipped bit is followed through memory.
+- **What is a register's score?** Its vulnerable bit-cycles. Every register costs the same to shield.
+- **Does "vulnerable" mean that a flip will change the output?** No, only that it might. "Harmless" is the promise, so doubt counts as vulnerable.
+- **What about a program that never stops?** Its recording would fill the memory, so `--max-cycles` ends it with an error. The user can raise that limit.
+
+## Rules that must always hold
+1. Flipping a bit at a moment marked harmless never changes the run's output.
+2. For every bit, vulnerable and harmless time add up exactly to the run's length.
+3. No unprotected register has a higher score than a chosen one, and no more are chosen than I can afford.
+4. A value that's overwritten before it's used, and a bit that a mask removes, count as harmless.
+5. The check really flips bits, and tells me if a flip that was marked harmless did harm.
+6. A program that's malformed, crashes or never stops gets an error, and never a report.
