@@ -1,0 +1,279 @@
+// Turns assembly text into a Program. README.md describes the language.
+import ./alu { Condition, Operation, Word }
+import ./machine { Instruction, Operand, Program, Register }
+
+// The processor has room for this many instructions, and as many words of data.
+const capacity = 1 << 24
+
+// Where an instruction came from, and how it was written.
+pub data Origin { line_number: Int, text: Text }
+
+// There's one origin for each instruction.
+pub data Assembly { program: Program, origins: List<Origin> }
+
+pub data Error { line_number: Int, message: Text }
+
+// An Error whose line isn't known yet.
+type Mistake { message: Text }
+
+type Statement { line_number: Int, text: Str, mnemonic: Str, operands: List<Str> }
+type Labels { addresses: Map<Text, Word> = Map() }
+
+// What the first pass finds: the statements, and the address of each label.
+type Layout {
+  statements: List<Statement> = [],
+  labels: Labels = Labels {},
+  waiting_labels: List<Str> = [],
+  code_size: Int = 0,
+  data_size: Int = 0,
+}
+
+pub fn assemble(source: Str) -> Assembly {
+  var layout = Layout {}
+  for index, line in source.lines() {
+    layout.add_line(index + 1, line) catch mistake {
+      fail Error { line_number: index + 1, message: mistake.message }
+    }
+  }
+
+  layout.place_waiting_labels(layout.code_size)
+  var assembly = Assembly { program: Program { code: [], memory: [] }, origins: [] }
+  for statement in layout.statements {
+    assembly.add(statement, layout.labels, end: Word(layout.code_size)) catch mistake {
+      fail Error { line_number: statement.line_number, message: mistake.message }
+    }
+  }
+
+  assembly
+}
+
+fn Layout.add_line(edit self, line_number: Int, line: Str) {
+  from line
+
+  var text = line.cut(';').0.trim()
+  while text.cut(':') is (label, some(rest)) {
+    @add_label(label.trim())
+    text = rest.trim()
+  }
+
+  mnemonic = text.words().first() else return
+  arguments = text[mnemonic.size..].trim()
+  operands = if arguments.is_empty() { [] } else { arguments.split(',').map(part => part.trim()) }
+  statement = Statement { line_number, text, mnemonic, operands }
+  if mnemonic == ".word" or mnemonic == ".space" {
+    @place_waiting_labels(@data_size)
+    @data_size += statement.data_size()
+  } else {
+    @place_waiting_labels(@code_size)
+    @code_size += 1
+  }
+
+  if max(@code_size, @data_size) > capacity {
+    fail Mistake { message: "code and data can each have at most {capacity.with_commas()} words" }
+  }
+
+  @statements.push(statement)
+}
+
+// A label names whatever comes next, so its address has to wait until that's known to be code or
+// data.
+fn Layout.add_label(edit self, label: Str) {
+  from label
+
+  if not is_label(label) { fail Mistake { message: "'{label}' can't be a label" } }
+  if @labels.addresses.has(label) { fail Mistake { message: "'{label}' is defined twice" } }
+  @labels.addresses[label] = 0
+  @waiting_labels.push(label)
+}
+
+fn Layout.place_waiting_labels(edit self, address: Int) {
+  for label in @waiting_labels { @labels.addresses[label] = Word(address) }
+  @waiting_labels.clear()
+}
+
+fn Statement.data_size(self) -> Int {
+  if @mnemonic == ".word" {
+    if @operands.is_empty() { fail Mistake { message: ".word needs at least one value" } }
+    return @operands.size
+  }
+
+  @expect_operands(1)
+  count = parse_natural(@operands[0])
+    else fail Mistake { message: "expected a number of words, not '{@operands[0]}'" }
+
+  count
+}
+
+fn Statement.expect_operands(self, count: Int) {
+  if @operands.size != count {
+    wanted = count.with_noun("operand", "operands")
+    fail Mistake { message: "{@mnemonic} takes {wanted}, not {@operands.size}" }
+  }
+}
+
+fn Assembly.add(edit self, statement: Statement, labels: Labels, end: Word) {
+  match statement.mnemonic {
+    ".word" => for value in statement.operands { @program.memory.push(labels.constant(value)) }
+    ".space" => @program.memory.grow_by(statement.data_size(), 0)
+    else => {
+      @program.code.push(statement.encode(labels, end))
+      text = statement.text.words().list().join(" ")
+      @origins.push(Origin { line_number: statement.line_number, text })
+    }
+  }
+}
+
+// How an instruction is written.
+type Form =
+  | compute(Operation)
+  | branch(Condition)
+  | move
+  | load
+  | store
+  | jump
+  | call
+  | output
+  | halt
+
+table form_of(mnemonic: Str) -> Form? {
+  "add"   => :compute(:add)
+  "sub"   => :compute(:subtract)
+  "mul"   => :compute(:multiply)
+  "div"   => :compute(:divide)
+  "rem"   => :compute(:remainder)
+  "and"   => :compute(:bit_and)
+  "or"    => :compute(:bit_or)
+  "xor"   => :compute(:bit_xor)
+  "shl"   => :compute(:shift_left)
+  "shr"   => :compute(:shift_right)
+  "sar"   => :compute(:shift_right_signed)
+  "beq"   => :branch(:equal)
+  "bne"   => :branch(:unequal)
+  "blt"   => :branch(:less)
+  "bge"   => :branch(:at_least)
+  "bltu"  => :branch(:less_unsigned)
+  "bgeu"  => :branch(:at_least_unsigned)
+  "mov"   => :move
+  "load"  => :load
+  "store" => :store
+  "jmp"   => :jump
+  "call"  => :call
+  "out"   => :output
+  "halt"  => :halt
+  else    => none
+}
+
+table operand_count(form: Form) -> Int {
+  :compute(_) or :branch(_)         => 3
+  :move or :load or :store or :call => 2
+  :jump or :output                  => 1
+  :halt                             => 0
+}
+
+// `end` is the address just past the last instruction.
+fn Statement.encode(self, labels: Labels, end: Word) -> Instruction {
+  form = form_of(@mnemonic) else fail Mistake { message: "'{@mnemonic}' isn't an instruction" }
+  @expect_operands(operand_count(form))
+  match form {
+    :compute(operation) => computation(
+      operation,
+      register(@operands[0]),
+      labels.operand(@operands[1]),
+      labels.operand(@operands[2]),
+    )
+    :move =>
+      computation(:bit_or, register(@operands[0]), labels.operand(@operands[1]), :constant(0))
+    :branch(condition) => Instruction {
+      left: labels.operand(@operands[0]),
+      right: labels.operand(@operands[1]),
+      action: :branch(condition, labels.constant(@operands[2])),
+    }
+    :load => {
+      into = register(@operands[0])
+      (base, offset) = labels.address(@operands[1])
+      Instruction { action: :load(into, offset), left: base }
+    }
+    :store => {
+      value = labels.operand(@operands[0])
+      (base, offset) = labels.address(@operands[1])
+      Instruction { action: :store(offset), left: base, right: value }
+    }
+    :jump => Instruction { action: :jump, left: labels.operand(@operands[0]) }
+    :call => Instruction {
+      action: :call(register(@operands[0])),
+      left: labels.operand(@operands[1]),
+    }
+    :output => Instruction { action: :output, left: labels.operand(@operands[0]) }
+    :halt => Instruction { action: :jump, left: :constant(end) }
+  }
+}
+
+// `xor r1, r1, r1` and `sub r1, r1, r1` give zero whatever r1 holds. They're encoded without their
+// operands, so that they count as overwriting r1 and not as reading it.
+fn computation(operation: Operation, into: Register, left: Operand, right: Operand) -> Instruction {
+  action = machine.Action.compute(operation, into)
+  if left == right and operation is :bit_xor | :subtract { return Instruction { action } }
+  Instruction { action, left, right }
+}
+
+// Reads [base], [base+offset] or [base-offset].
+fn Labels.address(self, text: Str) -> (Operand, Word) {
+  inside = text.strip_prefix("[")?.strip_suffix("]")
+    else fail Mistake { message: "expected an address in brackets, not '{text}'" }
+
+  if inside.cut('+') is (base, some(offset)) {
+    return (@operand(base.trim()), @constant(offset.trim()))
+  }
+
+  if inside.cut('-') is (base, some(offset)) {
+    return (@operand(base.trim()), 0 -% @constant(offset.trim()))
+  }
+
+  (@operand(inside.trim()), 0)
+}
+
+fn Labels.operand(self, text: Str) -> Operand {
+  if looks_like_register(text) { :register(register(text)) } else { :constant(@constant(text)) }
+}
+
+fn Labels.constant(self, text: Str) -> Word {
+  if is_label(text) {
+    return @addresses.get(text) else fail Mistake { message: "'{text}' isn't defined" }
+  }
+
+  parse_number(text)
+    else fail Mistake { message: "expected a label or a 32-bit number, not '{text}'" }
+}
+
+fn register(text: Str) -> Register {
+  parse_register(text) else fail Mistake { message: "expected r0 to r15, not '{text}'" }
+}
+
+fn parse_register(text: Str) -> Register? {
+  Register.of(try (try text.strip_prefix("r")).parse_digits(10))
+}
+
+// This includes r16, so that it's reported as a bad register and not as a missing label.
+fn looks_like_register(text: Str) -> Bool {
+  text.size > 1 and text[0] == 'r' and text.bytes[1..].all(byte => byte.is_digit())
+}
+
+fn is_label(text: Str) -> Bool {
+  not text.is_empty()
+    and not text[0].is_digit()
+    and text.bytes.all(byte => byte.is_letter() or byte.is_digit() or byte == '_')
+    and not looks_like_register(text)
+}
+
+// A negative number is stored in two's complement.
+fn parse_number(text: Str) -> Word? {
+  digits = text.strip_prefix("-") else return parse_natural(text)
+  magnitude = try parse_natural(digits)
+  if magnitude > alu.sign_bit { none } else { 0 -% magnitude }
+}
+
+fn parse_natural(text: Str) -> Word? {
+  if text.strip_prefix("0x") is some(digits) { return Word.of(try digits.parse_digits(16)) }
+  if text.strip_prefix("0b") is some(digits) { return Word.of(try digits.parse_digits(2)) }
+  Word.of(try text.parse_digits(10))
+}
