@@ -35,11 +35,15 @@ pub inline fn Operation.apply(self, left: Word, right: Word) -> Word {
     :bit_xor => left ^ right
     :shift_left => left <<% shift_distance(right)
     :shift_right => left >> shift_distance(right)
-    :shift_right_signed => {
-      signs: Word = if left >= sign_bit { all_bits } else { 0 }
-      ((left ^ signs) >> shift_distance(right)) ^ signs
-    }
+    :shift_right_signed => shift_in_sign(left, shift_distance(right))
   }
+}
+
+// Shifts right, and fills the top with copies of the sign bit.
+pub inline fn shift_in_sign(word: Word, distance: Int) -> Word {
+  require 0 <= distance < word_bits
+
+  if word & sign_bit == 0 { word >> distance } else { (word >> distance) | ~(all_bits >> distance) }
 }
 
 // A shift only reads these bits of its distance.
