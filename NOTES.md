@@ -5,6 +5,7 @@ SPEC.md is a brief, so these were decided here.
 - **Which processor?** It has 16 registers of 32 bits, and each instruction takes one cycle. Only registers are hit by radiation, but a flipped bit is followed through memory.
 - **What is a register's score?** Its vulnerable bit-cycles. Every register costs the same to shield.
 - **Does "vulnerable" mean that a flip will change the output?** No, only that it might. "Harmless" is the promise, so doubt counts as vulnerable.
+- **Which operand is the mask?** Where both bits of an `and` are 0 (or both bits of an `or` are 1), each hides the other. They can't both be harmless, since one flip may have been copied to both. The mask's bit stays vulnerable. The mask is the constant if there is one, and otherwise the right operand.
 - **What about a program that never stops?** Its recording would fill the memory, so `--max-cycles` ends it with an error. The user can raise that limit.
 
 ## Rules that must always hold

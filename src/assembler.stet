@@ -208,11 +208,17 @@ fn Statement.encode(self, labels: Labels, end: Word) -> Instruction {
   }
 }
 
-// `xor r1, r1, r1` and `sub r1, r1, r1` give zero whatever r1 holds. They're encoded without their
-// operands, so that they count as overwriting r1 and not as reading it.
 fn computation(operation: Operation, into: Register, left: Operand, right: Operand) -> Instruction {
   action = machine.Action.compute(operation, into)
+
+  // `xor r1, r1, r1` gives zero whatever r1 holds, so it overwrites r1 and doesn't read it.
   if left == right and operation is :bit_xor | :subtract { return Instruction { action } }
+
+  // The analysis takes the right operand to be the mask.
+  if operation is :bit_and | :bit_or and left is :constant(_) and right is :register(_) {
+    return Instruction { action, left: right, right: left }
+  }
+
   Instruction { action, left, right }
 }
 

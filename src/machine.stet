@@ -18,6 +18,13 @@ pub type Action =
 
 pub data Instruction { action: Action, left: Operand = :constant(0), right: Operand = :constant(0) }
 
+// Calls `visit` for each register that the instruction reads or writes, perhaps more than once.
+pub inline fn Instruction.each_register(self, visit: fn(Register)) {
+  if @left is :register(register) { visit(register) }
+  if @right is :register(register) { visit(register) }
+  if @action is :compute(_, written) | :load(written, _) | :call(written) { visit(written) }
+}
+
 // A program stops when it reaches the address just past its last instruction.
 pub data Program { code: List<Instruction>, memory: List<Word> }
 

@@ -1,0 +1,61 @@
+// Walks a recorded run backward, tracking the bits that could still affect an output, an address
+// or a branch. Those are vulnerable, and all others are harmless.
+import ./alu { all_bits }
+import ./demand { Demand, Mask }
+import ./machine { Instruction, Operand, Program, register_count }
+import ./recording { Cycle, Run }
+
+// The vulnerable bits of each register at one moment.
+pub type Masks = [Mask; register_count]
+
+// Memory is tracked too, since a flipped bit can be stored and loaded again.
+pub data Liveness { registers: Masks, memory: List<Mask> }
+
+// Calls `visit` for each cycle, from the last to the first, with the cycle's number and the bits
+// that were vulnerable just before it ran.
+pub inline fn walk_back(program: Program, run: Run, visit: fn(Int, Masks)) {
+  var live = Liveness.at_end(program)
+  for number, cycle in reverse run.cycles {
+    live.step_back(program.code[cycle.pc], cycle)
+    visit(number, live.registers)
+  }
+}
+
+// Once the program has stopped, nothing matters.
+fn Liveness.at_end(program: Program) -> Liveness {
+  Liveness { registers: [0; register_count], memory: List.filled(program.memory.size, 0) }
+}
+
+// Turns the bits that matter after a cycle into those that matter before it. What the instruction
+// writes is cleared before its operands are marked, since one register may be both.
+inline fn Liveness.step_back(edit self, instruction: Instruction, cycle: Cycle) {
+  needed = match instruction.action {
+    :compute(operation, into) => {
+      wanted = replace(edit @registers[into], 0)
+      demand.of_operation(operation, cycle.left, cycle.right, wanted)
+    }
+    // Even if the loaded value is never used, a wrong address could crash the program.
+    :load(into, offset) => {
+      wanted = replace(edit @registers[into], 0)
+      @memory[cycle.left +% offset] |= wanted
+      Demand { left: all_bits }
+    }
+    :store(offset) => Demand {
+      left: all_bits,
+      right: replace(edit @memory[cycle.left +% offset], 0),
+    }
+    :branch(condition, _) => demand.of_branch(condition, cycle.left, cycle.right)
+    :call(link) => {
+      @registers[link] = 0
+      Demand { left: all_bits }
+    }
+    :jump | :output => Demand { left: all_bits }
+  }
+
+  @mark(instruction.left, needed.left)
+  @mark(instruction.right, needed.right)
+}
+
+inline fn Liveness.mark(edit self, operand: Operand, needed: Mask) {
+  if operand is :register(register) { @registers[register] |= needed }
+}

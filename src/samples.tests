@@ -1,0 +1,85 @@
+// Programs for other modules' tests, and plain ways to look at their runs.
+import random { Rng }
+import ./alu { Word }
+import ./assembler
+import ./liveness { Masks }
+import ./machine { Machine, Program }
+import ./recording { Run }
+
+pub data Sample { program: Program, run: Run }
+
+pub fn of(source: Str) -> Sample {
+  program = assembler.assemble(source).program
+  Sample { program, run: recording.record(program, max_cycles: 1000) }
+}
+
+// Returns a program that goes twice around a loop of random instructions. They share r0 to r3 and
+// four words of memory, so that values often meet their own copies. It uses no register above r6.
+pub fn generated(seed: Int) -> Sample {
+  var rng = random.new(seed), source = ".word 3, 0xf0f0, -1, 0x80000000\n"
+  for number in 0..4 { source.add("mov r{number}, {constant(edit rng)}\n") }
+  source.add("again:\n")
+  length = rng.between(1, 12)
+  for line in 0..length {
+    source.add("line{line}: {instruction(edit rng, "line{rng.between(line + 1, length)}")}\n")
+  }
+
+  of(source + "line{length}: add r5, r5, 1\nbltu r5, 2, again\nout r0\nhalt\nf: jmp r6")
+}
+
+fn instruction(edit rng: Rng, later_label: Str) -> Text {
+  into = "r{rng.below(4)}"
+  (left, right) = (operand(edit rng), operand(edit rng))
+  match rng.below(12) {
+    0 => "out {left}"
+    1 => "and r4, {left}, 3\nload {into}, [r4]"
+    2 => "and r4, {left}, 3\nstore {right}, [r4]"
+    3 => "{one_of(edit rng, "beq bne blt bge bltu bgeu")} {left}, {right}, {later_label}"
+    4 => "mov {into}, {left}"
+    5 => "call r6, f"
+    else => "{one_of(edit rng, "add sub mul div rem and and or or xor shl shr sar")} {into}, {left}, {right}"
+  }
+}
+
+fn operand(edit rng: Rng) -> Text {
+  if rng.chance(0.7) { "r{rng.below(4)}" } else { constant(edit rng) }
+}
+
+fn constant(edit rng: Rng) -> Text {
+  if rng.chance(0.3) { return "{u32.wrap(rng.next())}" }
+  one_of(edit rng, "0 1 4 24 31 0xff 0xff00 0x7fffffff 0x80000000 -1")
+}
+
+fn one_of(edit rng: Rng, choices: Str) -> Text {
+  words = choices.words().list()
+  words[rng.below(words.size)]
+}
+
+// Returns the vulnerable bits before each cycle, in order of time.
+pub fn Sample.history(self) -> List<Masks> {
+  var history = List<Masks>()
+  liveness.walk_back(@program, @run, (_, masks) => history.push(masks))
+  history.reversed()
+}
+
+// Runs the program from the start, and flips the given bits just before one cycle. Returns its
+// outputs, or none if it crashes or goes past `max_cycles`.
+pub fn Sample.outputs_with_flips(self, cycle: Int, flipped: Masks, max_cycles: Int) -> List<Word>? {
+  var state = Machine.new(@program), outputs = List<Word>(), now = 0
+  while state.is_running(@program.code) {
+    if now == max_cycles { return none }
+    if now == cycle {
+      for register, bits in flipped { state.registers[register] ^= bits }
+    }
+
+    match state.step(@program.code) {
+      :quiet => {}
+      :output(word) => outputs.push(word)
+      :crash(_) => return none
+    }
+
+    now += 1
+  }
+
+  outputs
+}
