@@ -5,19 +5,22 @@ import cli
 import io
 import system
 import ./assembler
+import ./exposure
 import ./recording
 import ./report
+import ./shielding
 
 type Count = Int where it >= 0, "can't be negative"
 
 // Finds how long each register bit of a program was vulnerable, and which registers to protect.
 data Options {
   program: cli.FileOrDash,
+  protect: Count = 4,               // how many registers can be shielded
   outputs: Bool,                    // list all of the program's outputs
   max_cycles: Count = 100_000_000,  // give up on a program that runs for longer
 }
 
-Options is cli.Cli { program as "PROGRAM" }
+Options is cli.Cli { program as "PROGRAM", protect as "-p --protect" }
 
 // The ways that the command can fail. Each one holds the message for the user.
 type Failure = bad_program(Text) | read_failed(Text) | write_failed(Text)
@@ -50,7 +53,12 @@ fn examine(options: Options) {
     fail bad_program(options, assembly.origins[stop.pc].line_number, message)
   }
 
+  exposures = exposure.measure(assembly.program, run)
+  scores = exposures.map(register => register.score())
+  shielded = shielding.choose(scores, options.protect)
   print(report.run_summary(run, options.outputs))
+  print(report.register_table(exposures, shielded, run.cycles.size))
+  print(report.shield_summary(scores, shielded))
 }
 
 // Prints the message on standard error, with any control characters escaped, and returns the code.

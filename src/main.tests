@@ -23,6 +23,20 @@ test "the report begins with the run's length and outputs" with scenarios {
   })
 }
 
+test "the report scores each register, and protects the best" with scenarios {
+  with_tool(() => {
+    lines = run_command("nibble -p 1").stdout.lines().map(line => line.words().list().join(" "))
+    expect lines.has("r0 0 96 0.0% ........ ........ ........ ........")
+    expect lines.has("r1 4 92 4.1% ........ ........ ........ ....3333")
+    expect lines.has("r2 32 64 33.3% 33333333 33333333 33333333 33333333 protect")
+    expect lines.has("Protect r2. That covers 32 of 36 vulnerable bit-cycles (88.8%).")
+    expect run_command("nibble -p 99").stdout.contains("Protect r2, r1. That covers 36 of 36")
+    expect run_command("nibble -p 0").stdout.contains("Protect nothing. That covers 0 of 36")
+    expect run_command("-", input: "out r3").stdout.contains("100.0%  ######## ########")
+    expect run_command("-", input: "").stdout.contains("nothing needs protection")
+  })
+}
+
 test "a program that's malformed, crashes or never stops gets no report" with scenarios {
   with_tool(() => {
     expect run_command("-", input: "\nfly") == refused(1, "-:2: 'fly' isn't an instruction")

@@ -1,4 +1,7 @@
 // The text that the command prints.
+import unicode
+import ./alu { word_bits }
+import ./exposure { Exposure }
 import ./recording { Reason, Run }
 
 const previewed_outputs = 8
@@ -17,6 +20,66 @@ pub fn run_summary(run: Run, lists_all_outputs: Bool) -> Text {
   for word in shown { text.add(" {word}") }
   if shown.size < run.outputs.size { text.add(" ...") }
   text + "\n"
+}
+
+pub fn register_table(exposures: [Exposure], shielded: [Int], length: Int) -> Text {
+  var rows: List<List<Text>> = [
+    ["register", "vulnerable", "harmless", "share", "31.......23.......15.......7......0"],
+  ]
+  for register, exposure in exposures {
+    rows.push([
+      "r{register}",
+      exposure.score().with_commas(),
+      exposure.bits.sum(bit => bit.harmless).with_commas(),
+      percent(exposure.score(), word_bits * length),
+      bit_map(exposure),
+      if shielded.has(register) { "protect" } else { "" },
+    ])
+  }
+
+  "\nBit-cycles for each register, and the tenths of the run for which each bit was vulnerable\n"
+    + "(. is never, 0 is under a tenth, and # is always):\n\n"
+    + unicode.format_table(rows, [:left, :right, :right, :right])
+}
+
+// One character for each bit, from the highest to the lowest, in groups of eight.
+fn bit_map(exposure: Exposure) -> Text {
+  var map = ""
+  for bit, time in reverse exposure.bits {
+    map.add(match (time.vulnerable, time.harmless) {
+      (0, _) => "."
+      (_, 0) => "#"
+      else => "{10 * time.vulnerable / (time.vulnerable + time.harmless)}"
+    })
+
+    if bit % 8 == 0 and bit > 0 { map.add(" ") }
+  }
+
+  map
+}
+
+pub fn shield_summary(scores: [Int], shielded: [Int]) -> Text {
+  total = scores.sum()
+  if total == 0 {
+    return "\nNo bit was ever vulnerable, so nothing needs protection.\n"
+  }
+
+  names = if shielded.is_empty() {
+    "nothing"
+  } else {
+    shielded.map(register => "r{register}").join(", ")
+  }
+
+  covered = shielded.sum(register => scores[register])
+  "\nProtect {names}. That covers {covered.with_commas()} of {total.with_commas()} "
+    + "vulnerable bit-cycles ({percent(covered, total)}).\n"
+}
+
+// It rounds down, so that 100% means all.
+fn percent(part: Int, whole: Int) -> Text {
+  if whole == 0 { return "-" }
+  tenths = 1000 * part / whole
+  "{tenths / 10}.{tenths % 10}%"
 }
 
 pub fn why_unfinished(reason: Reason, cycle: Int) -> Text {
