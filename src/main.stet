@@ -6,6 +6,7 @@ import io
 import system
 import ./assembler
 import ./exposure
+import ./injection { Trial }
 import ./recording
 import ./report
 import ./shielding
@@ -15,15 +16,17 @@ type Count = Int where it >= 0, "can't be negative"
 // Finds how long each register bit of a program was vulnerable, and which registers to protect.
 data Options {
   program: cli.FileOrDash,
-  protect: Count = 4,               // how many registers can be shielded
-  outputs: Bool,                    // list all of the program's outputs
+  protect: Count = 4,  // how many registers can be shielded
+  samples: Count = 100,  // at how many moments to flip a harmless bit and a vulnerable one
+  seed: Int = 1,  // another seed draws other samples
+  outputs: Bool,  // list all of the program's outputs
   max_cycles: Count = 100_000_000,  // give up on a program that runs for longer
 }
 
 Options is cli.Cli { program as "PROGRAM", protect as "-p --protect" }
 
 // The ways that the command can fail. Each one holds the message for the user.
-type Failure = bad_program(Text) | read_failed(Text) | write_failed(Text)
+type Failure = bad_program(Text) | read_failed(Text) | write_failed(Text) | refuted(Text)
 
 fn read_source(file: cli.FileOrDash) -> Text {
   bytes = io.reader_or_stdin(file.path()).read_all() catch error {
@@ -59,6 +62,19 @@ fn examine(options: Options) {
   print(report.run_summary(run, options.outputs))
   print(report.register_table(exposures, shielded, run.cycles.size))
   print(report.shield_summary(scores, shielded))
+
+  flips = injection.sample(assembly.program, run, options.samples, options.seed)
+  trials = injection.try_all(assembly.program, run, flips)
+  print(report.trial_table(trials))
+  confirm(trials)
+}
+
+fn confirm(trials: [Trial]) {
+  claim fails == trials.any(trial => not trial.flip.is_vulnerable and trial.outcome != :unchanged)
+
+  if trials.first_where(trial => trial.refutes_analysis()) is some(trial) {
+    fail Failure.refuted(report.refutation(trial))
+  }
 }
 
 // Prints the message on standard error, with any control characters escaped, and returns the code.
@@ -73,6 +89,7 @@ fn main() -> u8 {
       :bad_program(message) => report_error(1, message)
       :read_failed(message) => report_error(2, message)
       :write_failed(message) => report_error(3, message)
+      :refuted(message) => report_error(4, message)
     }
   }
 

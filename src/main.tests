@@ -37,6 +37,30 @@ test "the report scores each register, and protects the best" with scenarios {
   })
 }
 
+test "the report ends with what the sampled flips did" with scenarios {
+  with_tool(() => {
+    result = run_command("nibble --samples 20")
+    expect result.exit_code == 0
+    expect result.stdout.contains("harmless       20         20             0        0        0\n")
+    expect run_command("- --samples 7", input: "out r1").stdout
+      .ends_with("vulnerable      7          0             7        0        0\n")
+    expect run_command("nibble --samples 0").stdout
+      .ends_with("No bits were flipped to check this.\n")
+    expect run_command("countdown --seed 5") == run_command("countdown --seed 5")
+    expect run_command("countdown --seed 5") != run_command("countdown --seed 6")
+  })
+}
+
+test "a harmless flip that did harm is named" {
+  flip = injection.Flip { cycle: 9, register: 2, bit: 5, is_vulnerable: false }
+  expect confirm([
+    Trial { flip, outcome: :unchanged },
+    Trial { flip, outcome: :crashed },
+  ]) fails :refuted(
+    "the analysis is wrong: bit 5 of r2 was marked harmless before cycle 9, but a flip there did harm (crashed)"
+  )
+}
+
 test "a program that's malformed, crashes or never stops gets no report" with scenarios {
   with_tool(() => {
     expect run_command("-", input: "\nfly") == refused(1, "-:2: 'fly' isn't an instruction")

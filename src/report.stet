@@ -2,6 +2,7 @@
 import unicode
 import ./alu { word_bits }
 import ./exposure { Exposure }
+import ./injection { Outcome, Trial }
 import ./recording { Reason, Run }
 
 const previewed_outputs = 8
@@ -73,6 +74,29 @@ pub fn shield_summary(scores: [Int], shielded: [Int]) -> Text {
   covered = shielded.sum(register => scores[register])
   "\nProtect {names}. That covers {covered.with_commas()} of {total.with_commas()} "
     + "vulnerable bit-cycles ({percent(covered, total)}).\n"
+}
+
+pub fn trial_table(trials: [Trial]) -> Text {
+  if trials.is_empty() { return "\nNo bits were flipped to check this.\n" }
+  var rows: List<List<Text>> = [["marked", "flips"]]
+  for outcome in Outcome.all { rows[0].push(outcome.heading) }
+  for (name, is_vulnerable) in [("harmless", false), ("vulnerable", true)] {
+    marked = trials.filter(trial => trial.flip.is_vulnerable == is_vulnerable)
+    var row: List<Text> = [name, marked.size.with_commas()]
+    for outcome in Outcome.all {
+      row.push(marked.count(trial => trial.outcome == outcome).with_commas())
+    }
+
+    rows.push(row)
+  }
+
+  "\nChecked by flipping one bit in each of {trials.size.with_noun("rerun", "reruns")}:\n\n"
+    + unicode.format_table(rows, [:left, :right, :right, :right, :right, :right])
+}
+
+pub fn refutation(trial: Trial) -> Text {
+  "the analysis is wrong: bit {trial.flip.bit} of r{trial.flip.register} was marked harmless "
+    + "before cycle {trial.flip.cycle}, but a flip there did harm ({trial.outcome.heading})"
 }
 
 // It rounds down, so that 100% means all.
