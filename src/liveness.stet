@@ -21,6 +21,18 @@ pub inline fn walk_back(program: Program, run: Run, visit: fn(Int, Masks)) {
   }
 }
 
+// Returns the vulnerable bits before each of `count` cycles, starting at `first`, or before as many
+// of those as the run has.
+pub fn history(program: Program, run: Run, first: Int, count: Int) -> List<Masks> {
+  var kept = List<Masks>()
+  walk_back(program, run, (number, masks) => {
+    if number >= first and number - first < count { kept.push(masks) }
+  })
+
+  kept.reverse()
+  kept
+}
+
 // Once the program has stopped, nothing matters.
 fn Liveness.at_end(program: Program) -> Liveness {
   Liveness { registers: [0; register_count], memory: List.filled(program.memory.size, 0) }

@@ -19,6 +19,9 @@ data Options {
   protect: Count = 4,  // how many registers can be shielded
   samples: Count = 100,  // at how many moments to flip a harmless bit and a vulnerable one
   seed: Int = 1,  // another seed draws other samples
+  bits: Bool,  // list the time of each bit
+  trace: Count = 0,  // list the vulnerable bits in this many cycles
+  from: Count = 0,  // the first cycle to trace
   outputs: Bool,  // list all of the program's outputs
   max_cycles: Count = 100_000_000,  // give up on a program that runs for longer
 }
@@ -61,6 +64,11 @@ fn examine(options: Options) {
   shielded = shielding.choose(scores, options.protect)
   print(report.run_summary(run, options.outputs))
   print(report.register_table(exposures, shielded, run.cycles.size))
+  if options.bits { print(report.bit_table(exposures)) }
+  if options.trace > 0 {
+    print(report.trace_table(assembly, run, options.from, options.trace))
+  }
+
   print(report.shield_summary(scores, shielded))
 
   flips = injection.sample(assembly.program, run, options.samples, options.seed)

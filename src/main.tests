@@ -9,6 +9,11 @@ fn with_tool(scene: fn()) {
   scenarios.run(main, autostart: false, files: files.map(x => (x.0, x.1.bytes)), scene)
 }
 
+// Returns the report's lines, with single spaces between their columns.
+fn report_lines(arguments: Str) -> List<Text> {
+  run_command(arguments).stdout.lines().map(line => line.words().list().join(" "))
+}
+
 fn refused(exit_code: u8, message: Str) -> CommandResult {
   CommandResult { exit_code, stderr: "mattered: {message}\n" }
 }
@@ -25,7 +30,7 @@ test "the report begins with the run's length and outputs" with scenarios {
 
 test "the report scores each register, and protects the best" with scenarios {
   with_tool(() => {
-    lines = run_command("nibble -p 1").stdout.lines().map(line => line.words().list().join(" "))
+    lines = report_lines("nibble -p 1")
     expect lines.has("r0 0 96 0.0% ........ ........ ........ ........")
     expect lines.has("r1 4 92 4.1% ........ ........ ........ ....3333")
     expect lines.has("r2 32 64 33.3% 33333333 33333333 33333333 33333333 protect")
@@ -34,6 +39,31 @@ test "the report scores each register, and protects the best" with scenarios {
     expect run_command("nibble -p 0").stdout.contains("Protect nothing. That covers 0 of 36")
     expect run_command("-", input: "out r3").stdout.contains("100.0%  ######## ########")
     expect run_command("-", input: "").stdout.contains("nothing needs protection")
+  })
+}
+
+test "--bits lists both times for every bit" with scenarios {
+  with_tool(() => {
+    rows = report_lines("nibble --bits")
+      .filter(line => line.starts_with("r") and line.words().count() == 4)
+    expect rows.size == 1 + 16 * 32
+    for row in ["r0 0 0 3", "r1 3 1 2", "r1 4 0 3", "r2 31 1 2", "r15 31 0 3"] {
+      expect rows.has(row)
+    }
+  })
+}
+
+test "--trace lists the cycles that were asked for" with scenarios {
+  with_tool(() => {
+    cycles = ["0 1 mov r1, 0xab", "1 2 and r2, r1, 0x0f r1=0000000f", "2 3 out r2 r2=ffffffff"]
+    (options, listed) = each(
+      ("--trace 3", [true, true, true]),
+      ("--trace 1 --from 1", [false, true, false]),
+      ("--trace 9223372036854775807 --from 1", [false, true, true]),
+    )
+    lines = report_lines("nibble {options}")
+    expect cycles.map(cycle => lines.has(cycle)) == listed
+    expect report_lines("nibble --trace 1 --from 3").has("The run has no cycle 3 to trace.")
   })
 }
 

@@ -1,8 +1,10 @@
 // The text that the command prints.
 import unicode
 import ./alu { word_bits }
+import ./assembler { Assembly }
 import ./exposure { Exposure }
 import ./injection { Outcome, Trial }
+import ./liveness { Masks }
 import ./recording { Reason, Run }
 
 const previewed_outputs = 8
@@ -57,6 +59,38 @@ fn bit_map(exposure: Exposure) -> Text {
   }
 
   map
+}
+
+pub fn bit_table(exposures: [Exposure]) -> Text {
+  var rows: List<List<Text>> = [["register", "bit", "vulnerable", "harmless"]]
+  for register, exposure in exposures {
+    for bit, time in exposure.bits {
+      rows.push(["r{register}", "{bit}", "{time.vulnerable}", "{time.harmless}"])
+    }
+  }
+
+  "\nCycles for each bit:\n\n" + unicode.format_table(rows, [:left, :right, :right, :right])
+}
+
+pub fn trace_table(assembly: Assembly, run: Run, first: Int, count: Int) -> Text {
+  if first >= run.cycles.size { return "\nThe run has no cycle {first} to trace.\n" }
+  var rows: List<List<Text>> = [["cycle", "line", "instruction", "vulnerable bits"]]
+  for at, masks in liveness.history(assembly.program, run, first, count) {
+    origin = assembly.origins[run.cycles[first + at].pc]
+    rows.push(["{first + at}", "{origin.line_number}", origin.text, mask_list(masks)])
+  }
+
+  "\nThe bits that were vulnerable just before each cycle, in hex. All others were harmless:\n\n"
+    + unicode.format_table(rows, [:right, :right])
+}
+
+fn mask_list(masks: Masks) -> Text {
+  var entries = List<Text>()
+  for register, mask in masks {
+    if mask != 0 { entries.push("r{register}={mask.hex(8)}") }
+  }
+
+  entries.join(" ")
 }
 
 pub fn shield_summary(scores: [Int], shielded: [Int]) -> Text {

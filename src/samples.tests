@@ -56,11 +56,7 @@ fn one_of(edit rng: Rng, choices: Str) -> Text {
 }
 
 // Returns the vulnerable bits before each cycle, in order of time.
-pub fn Sample.history(self) -> List<Masks> {
-  var history = List<Masks>()
-  liveness.walk_back(@program, @run, (_, masks) => history.push(masks))
-  history.reversed()
-}
+pub fn Sample.history(self) -> List<Masks> { liveness.history(@program, @run, 0, @run.cycles.size) }
 
 // Runs the program from the start, and flips the given bits just before one cycle. Returns its
 // outputs, or none if it crashes or goes past `max_cycles`.
