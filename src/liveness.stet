@@ -1,9 +1,11 @@
 // Walks a recorded run backward, tracking the bits that could still affect an output, an address
 // or a branch. Those are vulnerable, and all others are harmless.
-import ./alu { all_bits }
-import ./demand { Demand, Mask }
-import ./machine { Instruction, Operand, Program, register_count }
+import ./alu { Word, all_bits }
+import ./demand { Demand, Mask, agree }
+import ./machine { Action, Instruction, Machine, Operand, Program, register_count }
 import ./recording { Cycle, Run }
+
+part proofs/liveness
 
 // The vulnerable bits of each register at one moment.
 pub type Masks = [Mask; register_count]
@@ -41,7 +43,14 @@ fn Liveness.at_end(program: Program) -> Liveness {
 // Turns the bits that matter after a cycle into those that matter before it. What the instruction
 // writes is cleared before its operands are marked, since one register may be both.
 inline fn Liveness.step_back(edit self, instruction: Instruction, cycle: Cycle) {
-  needed = match instruction.action {
+  needed = @undo_write(instruction.action, cycle)
+  @mark(instruction.left, needed.left)
+  @mark(instruction.right, needed.right)
+}
+
+// Clears whatever the action overwrote, and returns the bits that it needed of its operands.
+inline fn Liveness.undo_write(edit self, action: Action, cycle: Cycle) -> Demand {
+  match action {
     :compute(operation, into) => {
       wanted = replace(edit @registers[into], 0)
       demand.of_operation(operation, cycle.left, cycle.right, wanted)
@@ -63,9 +72,6 @@ inline fn Liveness.step_back(edit self, instruction: Instruction, cycle: Cycle) 
     }
     :jump | :output => Demand { left: all_bits }
   }
-
-  @mark(instruction.left, needed.left)
-  @mark(instruction.right, needed.right)
 }
 
 inline fn Liveness.mark(edit self, operand: Operand, needed: Mask) {

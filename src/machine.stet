@@ -87,3 +87,15 @@ pub inline fn Machine.step(edit self, code: [Instruction]) -> Event {
   @pc = next
   event
 }
+
+// `next` and `event` are the two halves of `step`, in a form that claims can use.
+pub fn Machine.next(self, code: [Instruction]) -> Machine {
+  var state = self
+  if state.is_running(code) { _ = state.step(code) }
+  state
+}
+
+pub fn Machine.event(self, code: [Instruction]) -> Event {
+  var state = copy self
+  if state.is_running(code) { state.step(code) } else { :quiet }
+}

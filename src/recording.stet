@@ -1,6 +1,6 @@
 // Runs a program once, and keeps what's needed to walk through that run backward.
 import ./alu { Word }
-import ./machine { Crash, Machine, Program }
+import ./machine { Crash, Instruction, Machine, Program }
 
 // The instruction that one cycle ran, and the values of its operands.
 pub data Cycle { pc: Word, left: Word, right: Word }
@@ -19,13 +19,7 @@ pub fn record(program: Program, max_cycles: Int) -> Run {
       fail Unfinished { reason: :too_long, pc, cycle: cycles.size }
     }
 
-    instruction = program.code[pc]
-    cycle = Cycle {
-      pc,
-      left: state.value_of(instruction.left),
-      right: state.value_of(instruction.right),
-    }
-
+    cycle = cycle_of(state, program.code)
     match state.step(program.code) {
       :quiet => {}
       :output(word) => outputs.push(word)
@@ -36,4 +30,16 @@ pub fn record(program: Program, max_cycles: Int) -> Run {
   }
 
   Run { cycles, outputs }
+}
+
+// Describes the cycle that the machine is about to run.
+pub inline fn cycle_of(state: Machine, code: [Instruction]) -> Cycle {
+  require state.is_running(code)
+
+  instruction = code[state.pc]
+  Cycle {
+    pc: state.pc,
+    left: state.value_of(instruction.left),
+    right: state.value_of(instruction.right),
+  }
 }

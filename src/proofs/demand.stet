@@ -26,7 +26,7 @@ proof fn signed_shifts_agree(word: Word, bad: Word, distance: Int, wanted: Mask)
   filling_agrees(word >> distance, bad >> distance, top, wanted)
 }
 
-proof fn union_agrees(a: Word, b: Word, first: Mask, second: Mask) {
+pub proof fn union_agrees(a: Word, b: Word, first: Mask, second: Mask) {
   claim agree(a, b, first | second) == (agree(a, b, first) and agree(a, b, second))
 }
 
