@@ -3,7 +3,7 @@
 import ./alu { Word, all_bits }
 import ./demand { Demand, Mask, agree }
 import ./machine { Action, Instruction, Machine, Operand, Program, register_count }
-import ./recording { Cycle, Run }
+import ./recording { Cycle, Run, state_before }
 
 part proofs/liveness
 
@@ -18,6 +18,8 @@ pub data Liveness { registers: Masks, memory: List<Mask> }
 pub inline fn walk_back(program: Program, run: Run, visit: fn(Int, Masks)) {
   var live = Liveness.at_end(program)
   for number, cycle in reverse run.cycles {
+    invariant live == live_before(program, run.cycles, number)
+
     live.step_back(program.code[cycle.pc], cycle)
     visit(number, live.registers)
   }
@@ -26,13 +28,73 @@ pub inline fn walk_back(program: Program, run: Run, visit: fn(Int, Masks)) {
 // Returns the vulnerable bits before each of `count` cycles, starting at `first`, or before as many
 // of those as the run has.
 pub fn history(program: Program, run: Run, first: Int, count: Int) -> List<Masks> {
+  require first >= 0, count >= 0
+  claim result.size == max(min(count, run.cycles.size - first), 0)
+  claim every at, masks in result {
+    masks == live_before(program, run.cycles, first + at).registers
+  }
+
   var kept = List<Masks>()
+  spec var walked_to = run.cycles.size
+  spec end = min(first + count, run.cycles.size)
   walk_back(program, run, (number, masks) => {
+    invariant kept.size == max(end - max(walked_to, first), 0)
+    invariant every at, each in kept {
+      each == live_before(program, run.cycles, end - 1 - at).registers
+    }
+
+    spec walked_to -= 1
     if number >= first and number - first < count { kept.push(masks) }
   })
 
   kept.reverse()
   kept
+}
+
+// What the walk finds for one cycle.
+pub spec fn live_before(program: Program, cycles: [Cycle], number: Int) -> Liveness {
+  claim result.memory.size == program.memory.size
+  decreases cycles.size - number
+
+  if not (0 <= number < cycles.size) or cycles[number].pc >= program.code.size {
+    return Liveness.at_end(program)
+  }
+
+  live_before(program, cycles, number + 1).before(program.code[cycles[number].pc], cycles[number])
+}
+
+// Take the machine as it was before some cycle, and corrupt any of the register bits that are
+// harmless then. In every later cycle it gives the same output as the true run, or none if that
+// gave none. It doesn't crash, and it stops at the same time.
+pub proof fn harmless_bits_change_nothing(program: Program, run: Run, moment: Int, bad: Machine) {
+  require run.is_of(program), 0 <= moment < run.cycles.size
+  require bad.pc == state_before(program, moment).pc
+  require bad.memory == state_before(program, moment).memory
+  require every register, mask in live_before(program, run.cycles, moment).registers {
+    agree(state_before(program, moment).registers[register], bad.registers[register], mask)
+  }
+
+  claim every number in moment..=run.cycles.size {
+    acts_the_same(
+      program.code,
+      state_before(program, number),
+      bad.after(program.code, number - moment),
+    )
+  }
+
+  prove every number in moment..=run.cycles.size {
+    acts_the_same(
+      program.code,
+      state_before(program, number),
+      bad.after(program.code, number - moment),
+    )
+  } by {
+    stays_alike(program, run, moment, bad, number)
+  }
+}
+
+spec fn acts_the_same(code: [Instruction], good: Machine, bad: Machine) -> Bool {
+  bad.is_running(code) == good.is_running(code) and bad.event(code) == good.event(code)
 }
 
 // Once the program has stopped, nothing matters.

@@ -99,3 +99,9 @@ pub fn Machine.event(self, code: [Instruction]) -> Event {
   var state = copy self
   if state.is_running(code) { state.step(code) } else { :quiet }
 }
+
+pub spec fn Machine.after(self, code: [Instruction], cycles: Int) -> Machine {
+  claim result.memory.size == @memory.size
+
+  if cycles <= 0 { self } else { @after(code, cycles - 1).next(code) }
+}

@@ -7,13 +7,37 @@ pub data Cycle { pc: Word, left: Word, right: Word }
 
 pub data Run { cycles: List<Cycle>, outputs: List<Word> }
 
+// Whether these are the program's cycles, from its start until it stops, and none of them crashes.
+pub spec fn Run.is_of(self, program: Program) -> Bool {
+  (every number, cycle in @cycles { ran(program, number, cycle) })
+    and not state_before(program, @cycles.size).is_running(program.code)
+}
+
+pub spec fn state_before(program: Program, number: Int) -> Machine {
+  Machine.new(program).after(program.code, number)
+}
+
+spec fn ran(program: Program, number: Int, cycle: Cycle) -> Bool {
+  state = state_before(program, number)
+  state.is_running(program.code)
+    and cycle == cycle_of(state, program.code)
+    and state.event(program.code) is not :crash(_)
+}
+
 // `pc` and `cycle` say where and when the program was stopped.
 pub data Unfinished { reason: Reason, pc: Word, cycle: Int }
 pub type Reason = crashed(Crash) | too_long
 
 pub fn record(program: Program, max_cycles: Int) -> Run {
+  claim if succeeds {
+    result.is_of(program) and result.cycles.size <= max(max_cycles, 0)
+  }
+
   var state = Machine.new(program), cycles = List<Cycle>(), outputs = List<Word>()
   while state.is_running(program.code) {
+    invariant state == state_before(program, cycles.size)
+    invariant every number, cycle in cycles { ran(program, number, cycle) }
+
     pc = state.pc
     if cycles.size >= max_cycles {
       fail Unfinished { reason: :too_long, pc, cycle: cycles.size }

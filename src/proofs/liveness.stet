@@ -14,8 +14,35 @@ spec fn alike(good: Machine, bad: Machine, live: Liveness) -> Bool {
     and every a in 0..live.memory.size { agree(good.memory[a], bad.memory[a], live.memory[a]) }
 }
 
+proof fn stays_alike(program: Program, run: Run, moment: Int, bad: Machine, number: Int) {
+  require run.is_of(program), 0 <= moment <= number <= run.cycles.size
+  require alike(state_before(program, moment), bad, live_before(program, run.cycles, moment))
+  claim acts_the_same(
+    program.code,
+    state_before(program, number),
+    bad.after(program.code, number - moment),
+  )
+  claim number == run.cycles.size
+    or alike(
+      state_before(program, number + 1),
+      bad.after(program.code, number + 1 - moment),
+      live_before(program, run.cycles, number + 1),
+    )
+  decreases number - moment
+
+  if number > moment { stays_alike(program, run, moment, bad, number - 1) }
+  good = state_before(program, number)
+  corrupted = bad.after(program.code, number - moment)
+  prove alike(good, corrupted, live_before(program, run.cycles, number))
+  if number < run.cycles.size {
+    prove good.is_running(program.code)
+      and run.cycles[number] == recording.cycle_of(good, program.code)
+    one_cycle(program.code, good, corrupted, live_before(program, run.cycles, number + 1))
+  }
+}
+
 // This is the step of the induction.
-pub proof fn one_cycle(code: [Instruction], good: Machine, bad: Machine, live: Liveness) {
+proof fn one_cycle(code: [Instruction], good: Machine, bad: Machine, live: Liveness) {
   require good.is_running(code), good.event(code) is not :crash(_)
   require live.memory.size == good.memory.size
   require alike(good, bad, live.before(code[good.pc], recording.cycle_of(good, code)))
