@@ -101,10 +101,6 @@ pub proof fn operation_ignores_the_rest(
       signed_shifts_agree(left, bad_left, shift_distance(right), wanted)
     }
   }
-
-  prove agree(operation.apply(left, right), operation.apply(bad_left, bad_right), wanted) by {
-    cases operation
-  }
 }
 
 // Corrupting any of the bits that `of_branch` leaves out doesn't change which way the branch goes.
@@ -117,5 +113,5 @@ pub proof fn branch_ignores_the_rest(
 ) {
   require agree(left, bad_left, of_branch(condition, left, right).left)
   require agree(right, bad_right, of_branch(condition, left, right).right)
-  claim condition.holds(left, right) == condition.holds(bad_left, bad_right) by { cases condition }
+  claim condition.holds(left, right) == condition.holds(bad_left, bad_right)
 }

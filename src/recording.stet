@@ -36,7 +36,6 @@ pub fn record(program: Program, max_cycles: Int) -> Run {
   var state = Machine.new(program), cycles = List<Cycle>(), outputs = List<Word>()
   while state.is_running(program.code) {
     invariant state == state_before(program, cycles.size)
-    invariant every number, cycle in cycles { ran(program, number, cycle) }
 
     pc = state.pc
     if cycles.size >= max_cycles {

@@ -42,7 +42,6 @@ fn most_exposed(scores: [Int], chosen: [Int]) -> Int? {
   var best: Int? = none, best_score = 0
   for register, score in scores {
     invariant best_score == if best is some(leader) { scores[leader] } else { 0 }
-    invariant every earlier in 0..register { chosen.has(earlier) or scores[earlier] <= best_score }
 
     if score > best_score and not chosen.has(register) { (best, best_score) = (register, score) }
   }

@@ -11,8 +11,6 @@ proof fn shifts_agree(word: Word, bad: Word, distance: Int, wanted: Mask) {
 
   claim if agree(word, bad, wanted <<% distance) {
     agree(word >> distance, bad >> distance, wanted)
-  } by {
-    cases distance
   }
 }
 
@@ -57,9 +55,7 @@ proof fn products_agree(a: Word, b: Word, bad_a: Word, bad_b: Word, wanted: Mask
 }
 
 proof fn low_bits_are_remainder(word: Word, wanted: Mask) {
-  claim word & with_lower_bits(wanted) == word % (1 << wanted.bit_width()) by {
-    cases wanted.bit_width()
-  }
+  claim word & with_lower_bits(wanted) == word % (1 << wanted.bit_width())
 }
 
 proof fn product_of_remainders(a: Int, b: Int, modulus: Int) {
@@ -69,5 +65,5 @@ proof fn product_of_remainders(a: Int, b: Int, modulus: Int) {
 
 proof fn wrapping_keeps_remainder(n: Int, width: Int) {
   require n >= 0, 0 <= width <= 32
-  claim (n % (1 << 32)) % (1 << width) == n % (1 << width) by { cases width }
+  claim (n % (1 << 32)) % (1 << width) == n % (1 << width)
 }

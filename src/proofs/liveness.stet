@@ -33,10 +33,7 @@ proof fn stays_alike(program: Program, run: Run, moment: Int, bad: Machine, numb
   if number > moment { stays_alike(program, run, moment, bad, number - 1) }
   good = state_before(program, number)
   corrupted = bad.after(program.code, number - moment)
-  prove alike(good, corrupted, live_before(program, run.cycles, number))
   if number < run.cycles.size {
-    prove good.is_running(program.code)
-      and run.cycles[number] == recording.cycle_of(good, program.code)
     one_cycle(program.code, good, corrupted, live_before(program, run.cycles, number + 1))
   }
 }
@@ -51,9 +48,10 @@ proof fn one_cycle(code: [Instruction], good: Machine, bad: Machine, live: Liven
 
   instruction = code[good.pc]
   cycle = recording.cycle_of(good, code)
-  prove stays_in_memory(instruction.action, cycle, live.memory.size)
   (cleared, needed) = live.unwritten(instruction.action, cycle)
   with_left = cleared.marked(instruction.left, needed.left)
+
+  // A step back clears what was written, and then marks each operand. Undo the marks in turn.
   prove live.before(instruction, cycle) == with_left.marked(instruction.right, needed.right)
   marked_operand_agrees(good, bad, with_left, instruction.right, needed.right)
   marked_operand_agrees(good, bad, cleared, instruction.left, needed.left)
@@ -99,10 +97,6 @@ proof fn marked_operand_agrees(
   require alike(good, bad, live.marked(operand, needed))
   claim alike(good, bad, live)
   claim agree(good.value_of(operand), bad.value_of(operand), needed)
-
-  if operand is :register(r) {
-    demand.union_agrees(good.registers[r], bad.registers[r], live.registers[r], needed)
-  }
 }
 
 fn stays_in_memory(action: Action, cycle: Cycle, size: Int) -> Bool {
