@@ -1,0 +1,36 @@
+#!/bin/sh
+# Runs the built program, $PROGRAM, at its limits. It runs in an empty folder.
+set -eu
+
+expect_text() {
+  grep -qF -- "$2" "$1" || { echo "expected '$2' in $1, but got: $(cat "$1")"; exit 1; }
+}
+
+# The longest run that's allowed by default, over the largest memory.
+cat > long.asm <<'END'
+        .space 16777216
+        mov   r1, 24999999
+again:  and   r2, r1, 0xffffff
+        store r1, [r2]
+        sub   r1, r1, 1
+        bne   r1, 0, again
+        load  r3, [16777215]
+        and   r3, r3, 0xff
+        out   r3
+END
+"$PROGRAM" long.asm --bits --samples 4 > out
+expect_text out 'The run took 100,000,000 cycles and gave 1 output: 255'
+complete_bits=$(awk '/^r[0-9]/ && NF == 4 && $3 + $4 == 100000000 { n++ } END { print n }' out)
+[ "$complete_bits" = 512 ] || { echo "only $complete_bits bits have times that add up"; exit 1; }
+
+# One cycle more is refused.
+echo halt >> long.asm
+code=0
+"$PROGRAM" long.asm > out 2> err || code=$?
+[ "$code" = 1 ] && [ ! -s out ] || { echo "expected exit code 1 and no report, but got $code"; exit 1; }
+expect_text err 'still running after 100,000,000 cycles'
+
+# A long source, with a label on every line.
+awk 'BEGIN { for (i = 0; i < 500000; i++) print "l" i ": add r1, r1, 1"; print "out r1" }' > wide.asm
+"$PROGRAM" wide.asm > out
+expect_text out '1 output: 500000'
