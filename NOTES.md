@@ -15,3 +15,14 @@ SPEC.md is a brief, so these were decided here.
 4. A value that's overwritten before it's used, and a bit that a mask removes, count as harmless.
 5. The check really flips bits, and tells me if a flip that was marked harmless did harm.
 6. A program that's malformed, crashes or never stops gets an error, and never a report.
+
+## Other rules
+- A moment is just before a cycle runs, and cycles are numbered from 0. A value is vulnerable in the cycle that reads it, and not in the one that writes it.
+- Every bit of an address or a jump's target is vulnerable, even if what's loaded is never used.
+- A comparison of equal values needs all of their bits. Otherwise `beq` and `bne` need only the highest bit that differs, and the other branches need that bit and those above it.
+- A bit of a sum needs the lower bits that could carry into it, a bit of a product needs all lower bits, and a division needs every bit.
+- `xor` or `sub` of a register with itself doesn't read it.
+- Registers with the same score are chosen by lowest number.
+- Samples come only from registers that the program names. A moment with no bit of one kind gives no flip of that kind.
+- A rerun has overrun once it takes twice the run's length plus 1,000 cycles. It's counted under the first thing that goes wrong.
+- The same program and options always give the same report. Percentages round down.
