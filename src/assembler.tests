@@ -1,3 +1,6 @@
+import ./reference
+import ./samples
+
 fn encoded(line: Str) -> Instruction { assemble(line).program.code[0] }
 
 // Returns the error as its line and message, or "" if there's none.
@@ -71,4 +74,63 @@ test "damaged text is assembled or refused, without a panic" (position: u8, patc
   source = "t: .word 1, -2\n.space 3\nl: load r1, [r2+t] ; c\nblt r1, 0x10, l\ncall r3, l\nhalt"
   at = Int(position) % source.size
   _ = refusal("{source[..at]}{patch}{source[at + 1..]}")
+}
+
+fn behavior(source: Str) -> reference.Behavior {
+  run = samples.of(source).run
+  reference.Behavior { length: run.cycles.size, outputs: run.outputs.map(word => Int(word)) }
+}
+
+test "each operation gives an answer that was worked out by hand" {
+  (mnemonic, answer) = each(
+    ("add", 0xffff_fff3),
+    ("sub", 0xffff_ffe7),
+    ("mul", 0xffff_ff8e),
+    ("div", 0x2aaa_aaa7),
+    ("rem", 3),
+    ("and", 4),
+    ("or", 0xffff_ffef),
+    ("xor", 0xffff_ffeb),
+    ("shl", 0xffff_fb40),
+    ("shr", 0x03ff_ffff),
+    ("sar", 0xffff_ffff),
+  )
+  expect behavior("{mnemonic} r1, -19, 6\nout r1").outputs == [answer]
+}
+
+const edge_values = ["0", "1", "5", "31", "33", "0x7fffffff", "0x80000000", "-7", "-1"]
+
+// Returns every way to write two operands, if r1 holds `a` and r2 holds `b`.
+fn operand_pairs(a: Str, b: Str) -> List<Text> {
+  ["r1, r2", "r1, {b}", "{a}, r2", "{a}, {b}", "r1, r1"]
+}
+
+test "each operation does what README.md says, however its operands are written" {
+  mnemonic = each("add", "sub", "mul", "div", "rem", "and", "or", "xor", "shl", "shr", "sar")
+  (a, b) = (each(edge_values), each(edge_values))
+  for operands in operand_pairs(a, b) {
+    source = "mov r1, {a}\nmov r2, {b}\n{mnemonic} r1, {operands}\nout r1\nout r2"
+    expect behavior(source) == reference.run(source)
+  }
+}
+
+test "each branch is taken when README.md says, however its operands are written" {
+  mnemonic = each("beq", "bne", "blt", "bge", "bltu", "bgeu")
+  (a, b) = (each(edge_values), each(edge_values))
+  for operands in operand_pairs(a, b) {
+    source = "mov r1, {a}\nmov r2, {b}\n{mnemonic} {operands}, end\nout 0\nend:"
+    expect behavior(source) == reference.run(source)
+  }
+}
+
+test "loads and stores reach the address that README.md says, however it's written" {
+  place = each("[1]", "[r1]", "[r1+1]", "[r1-1]", "[r1+-2]", "[r1--1]", "[3-1]", "[-1+2]", "[r2+3]")
+  source = ".word 10, 11, 12, 13\nmov r1, 2\nmov r2, -3\nload r3, {place}\nstore 99, {place}\n"
+    + "out r3\nagain: load r3, [r0]\nout r3\nadd r0, r0, 1\nbltu r0, 4, again"
+  expect behavior(source) == reference.run(source)
+}
+
+test "a generated program runs as its text says" (seed: Int) {
+  source = samples.generated(seed).source
+  expect behavior(source) == reference.run(source)
 }

@@ -6,11 +6,11 @@ import ./liveness { Masks }
 import ./machine { Machine, Program }
 import ./recording { Run }
 
-pub data Sample { program: Program, run: Run }
+pub data Sample { source: Text, program: Program, run: Run }
 
 pub fn of(source: Str) -> Sample {
   program = assembler.assemble(source).program
-  Sample { program, run: recording.record(program, max_cycles: 1000) }
+  Sample { source, program, run: recording.record(program, max_cycles: 1000) }
 }
 
 // Returns a program that goes twice around a loop of random instructions. They share r0 to r3 and
