@@ -224,18 +224,20 @@ fn computation(operation: Operation, into: Register, left: Operand, right: Opera
 
 // Reads [base], [base+offset] or [base-offset].
 fn Labels.address(self, text: Str) -> (Operand, Word) {
-  inside = text.strip_prefix("[")?.strip_suffix("]")
+  inside = text.strip_prefix("[")?.strip_suffix("]")?.trim()
     else fail Mistake { message: "expected an address in brackets, not '{text}'" }
 
   if inside.cut('+') is (base, some(offset)) {
     return (@operand(base.trim()), @constant(offset.trim()))
   }
 
-  if inside.cut('-') is (base, some(offset)) {
+  // A minus sign at the start belongs to the base.
+  if inside.trim_prefix("-").cut('-') is (_, some(offset)) {
+    base = inside[..inside.size - offset.size - 1]
     return (@operand(base.trim()), 0 -% @constant(offset.trim()))
   }
 
-  (@operand(inside.trim()), 0)
+  (@operand(inside), 0)
 }
 
 fn Labels.operand(self, text: Str) -> Operand {

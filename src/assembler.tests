@@ -24,6 +24,14 @@ test "an address is a base and an offset" {
     == Instruction { action: :store(0xffff_ffff), left: :register(2), right: :register(1) }
 }
 
+test "a minus sign at the start of an address belongs to its base" {
+  minus_one = Operand.constant(0xffff_ffff)
+  expect encoded("load r1, [-1]") == Instruction { action: :load(1, 0), left: minus_one }
+  expect encoded("load r1, [ -1 - -3 ]") == Instruction { action: :load(1, 3), left: minus_one }
+  expect refusal("load r1, [-]") == "1: expected a label or a 32-bit number, not '-'"
+  expect refusal("load r1, []") == "1: expected a label or a 32-bit number, not ''"
+}
+
 test "a label names the code or data that follows it" {
   source = """
     ; A comment: it may hold anything.
