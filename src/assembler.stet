@@ -1,6 +1,6 @@
 // Turns assembly text into a Program. README.md describes the language.
 import ./alu { Condition, Operation, Word }
-import ./machine { Instruction, Operand, Program, Register }
+import ./machine { Instruction, Machine, Operand, Program, Register }
 
 // The processor has room for this many instructions, and as many words of data.
 const capacity = 1 << 24
@@ -29,8 +29,17 @@ type Layout {
 }
 
 pub fn assemble(source: Str) -> Assembly {
+  claim if succeeds { result.origins.size == result.program.code.size }
+
+  // The address that `halt` jumps to is the one at which the program stops.
+  claim if succeeds {
+    every Statement.encode(_, _, end) returned _ { end == result.program.code.size }
+  }
+
   var layout = Layout {}
   for index, line in source.lines() {
+    invariant layout.code_size == instruction_count(layout.statements)
+
     layout.add_line(index + 1, line) catch mistake {
       fail Error { line_number: index + 1, message: mistake.message }
     }
@@ -38,13 +47,21 @@ pub fn assemble(source: Str) -> Assembly {
 
   layout.place_waiting_labels(layout.code_size)
   var assembly = Assembly { program: Program { code: [], memory: [] }, origins: [] }
-  for statement in layout.statements {
+  for at, statement in layout.statements {
+    invariant assembly.program.code.size == instruction_count(layout.statements[..at])
+    invariant every Statement.encode(_, _, end) returned _ { end == layout.code_size }
+
     assembly.add(statement, layout.labels, end: Word(layout.code_size)) catch mistake {
       fail Error { line_number: statement.line_number, message: mistake.message }
     }
   }
 
+  prove assembly.program.code.size == layout.code_size
   assembly
+}
+
+spec fn instruction_count(statements: [Statement]) -> Int {
+  statements.count(each => each.mnemonic != ".word" and each.mnemonic != ".space")
 }
 
 fn Layout.add_line(edit self, line_number: Int, line: Str) {
@@ -172,6 +189,33 @@ table operand_count(form: Form) -> Int {
 
 // `end` is the address just past the last instruction.
 fn Statement.encode(self, labels: Labels, end: Word) -> Instruction {
+  // The processor has no `mov` or `halt`, and `computation` may change an instruction's operands.
+  // What's run in their place does what was written, whatever the registers hold, so that's still
+  // so after a flip.
+  claim if succeeds and form_of(@mnemonic) is some(:compute(operation)) {
+    every state: Machine {
+      sets(
+        result,
+        state,
+        register(@operands[0]),
+        operation.apply(
+          state.value_of(labels.operand(@operands[1])),
+          state.value_of(labels.operand(@operands[2])),
+        ),
+      )
+    }
+  }
+
+  claim if succeeds and @mnemonic == "mov" {
+    every state: Machine {
+      sets(result, state, register(@operands[0]), state.value_of(labels.operand(@operands[1])))
+    }
+  }
+
+  claim if succeeds and @mnemonic == "halt" {
+    result.action is :jump and result.left == :constant(end)
+  }
+
   form = form_of(@mnemonic) else fail Mistake { message: "'{@mnemonic}' isn't an instruction" }
   @expect_operands(operand_count(form))
   match form {
@@ -208,7 +252,18 @@ fn Statement.encode(self, labels: Labels, end: Word) -> Instruction {
   }
 }
 
+// Whether all that the instruction does, in this state, is to put `word` in a register.
+spec fn sets(instruction: Instruction, state: Machine, target: Register, word: Word) -> Bool {
+  instruction.action is :compute(operation, into)
+    and into == target
+    and operation.apply(state.value_of(instruction.left), state.value_of(instruction.right)) == word
+}
+
 fn computation(operation: Operation, into: Register, left: Operand, right: Operand) -> Instruction {
+  claim every state: Machine {
+    sets(result, state, into, operation.apply(state.value_of(left), state.value_of(right)))
+  }
+
   action = machine.Action.compute(operation, into)
 
   // `xor r1, r1, r1` gives zero whatever r1 holds, so it overwrites r1 and doesn't read it.
