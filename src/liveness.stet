@@ -3,7 +3,7 @@
 import ./alu { Word, all_bits }
 import ./demand { Demand, Mask, agree }
 import ./machine { Action, Instruction, Machine, Operand, Program, register_count }
-import ./recording { Cycle, Run, state_before }
+import ./recording { Cycle, Run, outputs_before, state_before }
 
 part proofs/liveness
 
@@ -65,7 +65,8 @@ pub spec fn live_before(program: Program, cycles: [Cycle], number: Int) -> Liven
 
 // Take the machine as it was before some cycle, and corrupt any of the register bits that are
 // harmless then. In every later cycle it gives the same output as the true run, or none if that
-// gave none. It doesn't crash, and it stops at the same time.
+// gave none. It doesn't crash, and it stops at the same time. So all in all, its outputs are the
+// ones that were recorded.
 pub proof fn harmless_bits_change_nothing(program: Program, run: Run, moment: Int, bad: Machine) {
   require run.is_of(program), 0 <= moment < run.cycles.size
   require bad.pc == state_before(program, moment).pc
@@ -82,6 +83,9 @@ pub proof fn harmless_bits_change_nothing(program: Program, run: Run, moment: In
     )
   }
 
+  claim outputs_before(program, moment) + bad.outputs(program.code, run.cycles.size - moment)
+    == run.outputs
+
   prove every number in moment..=run.cycles.size {
     acts_the_same(
       program.code,
@@ -91,6 +95,8 @@ pub proof fn harmless_bits_change_nothing(program: Program, run: Run, moment: In
   } by {
     stays_alike(program, run, moment, bad, number)
   }
+
+  same_outputs(program, run, moment, bad, run.cycles.size)
 }
 
 spec fn acts_the_same(code: [Instruction], good: Machine, bad: Machine) -> Bool {

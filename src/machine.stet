@@ -105,3 +105,10 @@ pub spec fn Machine.after(self, code: [Instruction], cycles: Int) -> Machine {
 
   if cycles <= 0 { self } else { @after(code, cycles - 1).next(code) }
 }
+
+// The words that the machine outputs in its next `cycles` cycles.
+pub spec fn Machine.outputs(self, code: [Instruction], cycles: Int) -> [Word] {
+  if cycles <= 0 { return [] }
+  earlier = @outputs(code, cycles - 1)
+  if @after(code, cycles - 1).event(code) is :output(word) { earlier + [word] } else { earlier }
+}

@@ -7,14 +7,20 @@ pub data Cycle { pc: Word, left: Word, right: Word }
 
 pub data Run { cycles: List<Cycle>, outputs: List<Word> }
 
-// Whether these are the program's cycles, from its start until it stops, and none of them crashes.
+// Whether these are the program's cycles and outputs, from its start until it stops, and none of
+// the cycles crashes.
 pub spec fn Run.is_of(self, program: Program) -> Bool {
   (every number, cycle in @cycles { ran(program, number, cycle) })
     and not state_before(program, @cycles.size).is_running(program.code)
+    and @outputs == outputs_before(program, @cycles.size)
 }
 
 pub spec fn state_before(program: Program, number: Int) -> Machine {
   Machine.new(program).after(program.code, number)
+}
+
+pub spec fn outputs_before(program: Program, number: Int) -> [Word] {
+  Machine.new(program).outputs(program.code, number)
 }
 
 spec fn ran(program: Program, number: Int, cycle: Cycle) -> Bool {
@@ -28,14 +34,26 @@ spec fn ran(program: Program, number: Int, cycle: Cycle) -> Bool {
 pub data Unfinished { reason: Reason, pc: Word, cycle: Int }
 pub type Reason = crashed(Crash) | too_long
 
+// Whether the program really gets to this cycle and instruction, and has to be stopped there.
+spec fn Unfinished.is_true_of(self, program: Program, max_cycles: Int) -> Bool {
+  state = state_before(program, @cycle)
+  state.is_running(program.code) and state.pc == @pc and match @reason {
+    :crashed(crash) => state.event(program.code) == :crash(crash)
+    :too_long => @cycle == max(max_cycles, 0)
+  }
+}
+
 pub fn record(program: Program, max_cycles: Int) -> Run {
   claim if succeeds {
     result.is_of(program) and result.cycles.size <= max(max_cycles, 0)
   }
 
+  claim if fails Unfinished(stop) { stop.is_true_of(program, max_cycles) }
+
   var state = Machine.new(program), cycles = List<Cycle>(), outputs = List<Word>()
   while state.is_running(program.code) {
     invariant state == state_before(program, cycles.size)
+    invariant outputs == outputs_before(program, cycles.size)
 
     pc = state.pc
     if cycles.size >= max_cycles {

@@ -38,6 +38,19 @@ proof fn stays_alike(program: Program, run: Run, moment: Int, bad: Machine, numb
   }
 }
 
+proof fn same_outputs(program: Program, run: Run, moment: Int, bad: Machine, number: Int) {
+  require run.is_of(program), 0 <= moment <= number <= run.cycles.size
+  require alike(state_before(program, moment), bad, live_before(program, run.cycles, moment))
+  claim outputs_before(program, moment) + bad.outputs(program.code, number - moment)
+    == outputs_before(program, number)
+  decreases number - moment
+
+  if number > moment {
+    same_outputs(program, run, moment, bad, number - 1)
+    stays_alike(program, run, moment, bad, number - 1)
+  }
+}
+
 // This is the step of the induction.
 proof fn one_cycle(code: [Instruction], good: Machine, bad: Machine, live: Liveness) {
   require good.is_running(code), good.event(code) is not :crash(_)
