@@ -2,7 +2,7 @@
 // or a branch. Those are vulnerable, and all others are harmless.
 import ./alu { Word, all_bits }
 import ./demand { Demand, Mask, agree }
-import ./machine { Action, Instruction, Machine, Operand, Program, register_count }
+import ./machine { Action, Instruction, Machine, Operand, Program, Register, register_count }
 import ./recording { Cycle, Run, outputs_before, state_before }
 
 part proofs/liveness
@@ -101,6 +101,73 @@ pub proof fn harmless_bits_change_nothing(program: Program, run: Run, moment: In
 
 spec fn acts_the_same(code: [Instruction], good: Machine, bad: Machine) -> Bool {
   bad.is_running(code) == good.is_running(code) and bad.event(code) == good.event(code)
+}
+
+// A register is wholly harmless from `moment` until it's overwritten or the run ends, in cycle
+// `last`, if nothing reads it in that time.
+pub proof fn overwritten_value_is_harmless(
+  program: Program,
+  run: Run,
+  register: Register,
+  moment: Int,
+  last: Int,
+) {
+  require run.is_of(program), 0 <= moment <= last < run.cycles.size
+  require overwrites(program.code[run.cycles[last].pc], register) or last == run.cycles.size - 1
+  require every number in moment..=last { not reads(program.code[run.cycles[number].pc], register) }
+  claim live_before(program, run.cycles, moment).registers[register] == 0
+
+  masked_bits_are_harmless(program, run, register, all_bits, moment, last)
+}
+
+// If it's read in that time, but a mask removes some `bits` of it at each read, those are harmless.
+pub proof fn masked_bits_are_harmless(
+  program: Program,
+  run: Run,
+  register: Register,
+  bits: Mask,
+  moment: Int,
+  last: Int,
+) {
+  require run.is_of(program), 0 <= moment <= last < run.cycles.size
+  require overwrites(program.code[run.cycles[last].pc], register) or last == run.cycles.size - 1
+  require every number in moment..=last {
+    ignores(program.code[run.cycles[number].pc], run.cycles[number], register, bits)
+  }
+
+  claim live_before(program, run.cycles, moment).registers[register] & bits == 0
+  decreases last - moment
+
+  if moment < last {
+    masked_bits_are_harmless(program, run, register, bits, moment + 1, last)
+  }
+
+  cycle = run.cycles[moment]
+  stays_harmless(
+    live_before(program, run.cycles, moment + 1),
+    program.code[cycle.pc],
+    cycle,
+    register,
+    bits,
+  )
+}
+
+spec fn overwrites(instruction: Instruction, register: Register) -> Bool {
+  instruction.action is :compute(_, into) | :load(into, _) | :call(into) and into == register
+}
+
+spec fn reads(instruction: Instruction, register: Register) -> Bool {
+  instruction.left == :register(register) or instruction.right == :register(register)
+}
+
+// Whether the cycle doesn't read the register, or applies a mask that removes these bits of it.
+spec fn ignores(instruction: Instruction, cycle: Cycle, register: Register, bits: Mask) -> Bool {
+  if not reads(instruction, register) { return true }
+  instruction.right != :register(register) and match instruction.action {
+    :compute(:bit_and, _) => cycle.right & bits == 0
+    :compute(:bit_or, _) => cycle.right & bits == bits
+    else => false
+  }
 }
 
 // Once the program has stopped, nothing matters.

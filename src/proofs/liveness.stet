@@ -112,6 +112,20 @@ proof fn marked_operand_agrees(
   claim agree(good.value_of(operand), bad.value_of(operand), needed)
 }
 
+// Going back over a cycle that ignores some bits of a register doesn't make them vulnerable.
+proof fn stays_harmless(
+  live: Liveness,
+  instruction: Instruction,
+  cycle: Cycle,
+  register: Register,
+  bits: Mask,
+) {
+  require stays_in_memory(instruction.action, cycle, live.memory.size)
+  require ignores(instruction, cycle, register, bits)
+  require overwrites(instruction, register) or live.registers[register] & bits == 0
+  claim live.before(instruction, cycle).registers[register] & bits == 0
+}
+
 fn stays_in_memory(action: Action, cycle: Cycle, size: Int) -> Bool {
   if action is :load(_, offset) | :store(offset) { cycle.left +% offset < size } else { true }
 }
