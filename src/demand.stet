@@ -11,6 +11,10 @@ pub type Mask = u32
 
 pub data Demand { left: Mask = 0, right: Mask = 0 }
 
+pub spec fn has_bit(mask: Mask, bit: Int) -> Bool {
+  0 <= bit < alu.word_bits and (mask >> bit) & 1 == 1
+}
+
 pub spec fn agree(a: Word, b: Word, mask: Mask) -> Bool { a & mask == b & mask }
 
 // `wanted` has the bits of the result that matter, and `left` and `right` are the operands' values.

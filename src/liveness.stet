@@ -1,7 +1,7 @@
 // Walks a recorded run backward, tracking the bits that could still affect an output, an address
 // or a branch. Those are vulnerable, and all others are harmless.
 import ./alu { Word, all_bits }
-import ./demand { Demand, Mask, agree }
+import ./demand { Demand, Mask, agree, has_bit }
 import ./machine { Action, Instruction, Machine, Operand, Program, Register, register_count }
 import ./recording { Cycle, Run, outputs_before, state_before }
 
@@ -61,6 +61,40 @@ pub spec fn live_before(program: Program, cycles: [Cycle], number: Int) -> Liven
   }
 
   live_before(program, cycles, number + 1).before(program.code[cycles[number].pc], cycles[number])
+}
+
+// The verdict on one bit, just before one cycle.
+pub spec fn is_vulnerable(
+  program: Program,
+  run: Run,
+  moment: Int,
+  register: Int,
+  bit: Int,
+) -> Bool {
+  0 <= register < register_count
+    and has_bit(live_before(program, run.cycles, moment).registers[register], bit)
+}
+
+// Flipping a single bit at a moment marked harmless never changes the run's output.
+pub proof fn harmless_flip_changes_nothing(
+  program: Program,
+  run: Run,
+  moment: Int,
+  register: Int,
+  bit: Int,
+) {
+  require run.is_of(program), 0 <= moment < run.cycles.size
+  require 0 <= register < register_count, 0 <= bit < alu.word_bits
+  require not is_vulnerable(program, run, moment, register, bit)
+
+  spec hit = state_before(program, moment).flipped(register, bit)
+  spec cycles_left = run.cycles.size - moment
+  claim outputs_before(program, moment) + hit.outputs(program.code, cycles_left) == run.outputs
+  claim not hit.after(program.code, cycles_left).is_running(program.code)
+
+  mask = live_before(program, run.cycles, moment).registers[register]
+  demand.flip_agrees(state_before(program, moment).registers[register], bit, mask)
+  harmless_bits_change_nothing(program, run, moment, hit)
 }
 
 // Take the machine as it was before some cycle, and corrupt any of the register bits that are

@@ -112,3 +112,11 @@ pub spec fn Machine.outputs(self, code: [Instruction], cycles: Int) -> [Word] {
   earlier = @outputs(code, cycles - 1)
   if @after(code, cycles - 1).event(code) is :output(word) { earlier + [word] } else { earlier }
 }
+
+pub spec fn Machine.flipped(self, register: Int, bit: Int) -> Machine {
+  require 0 <= register < register_count, 0 <= bit < alu.word_bits
+
+  var state = self
+  state.registers[register] ^= Word(1 << bit)
+  state
+}

@@ -28,6 +28,11 @@ pub proof fn union_agrees(a: Word, b: Word, first: Mask, second: Mask) {
   claim agree(a, b, first | second) == (agree(a, b, first) and agree(a, b, second))
 }
 
+pub proof fn flip_agrees(word: Word, bit: Int, mask: Mask) {
+  require 0 <= bit < 32, not has_bit(mask, bit)
+  claim agree(word, word ^ Word(1 << bit), mask)
+}
+
 proof fn filling_agrees(a: Word, b: Word, fill: Mask, wanted: Mask) {
   require agree(a, b, wanted)
   claim agree(a | fill, b | fill, wanted)
