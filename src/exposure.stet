@@ -1,9 +1,11 @@
 // Adds up how long each register bit was vulnerable, and how long it was harmless.
 import ./alu { word_bits }
-import ./demand { Mask }
-import ./liveness
+import ./demand { Mask, has_bit }
+import ./liveness { is_vulnerable, live_before }
 import ./machine { Program, register_count }
 import ./recording { Run }
+
+part proofs/exposure
 
 // One bit's time, in cycles.
 pub data BitTime { vulnerable: Int, harmless: Int }
@@ -20,6 +22,18 @@ spec fn Exposure.accounts_for(self, length: Int) -> Bool {
   }
 }
 
+// In how many cycles, from `first` on, the bit is marked vulnerable.
+pub spec fn vulnerable_time(
+  program: Program,
+  run: Run,
+  register: Int,
+  bit: Int,
+  first: Int,
+) -> Int {
+  range_list(first, run.cycles.size)
+    .count(moment => is_vulnerable(program, run, moment, register, bit))
+}
+
 // Returns each register's exposure.
 pub fn measure(program: Program, run: Run) -> List<Exposure> {
   claim result.size == register_count
@@ -27,16 +41,36 @@ pub fn measure(program: Program, run: Run) -> List<Exposure> {
   // Vulnerable and harmless time add up exactly to the run's length for every bit.
   claim every register in result { register.accounts_for(run.cycles.size) }
 
+  // Each cycle is counted on the side of its verdict.
+  claim every register, exposure in result {
+    every bit, time in exposure.bits {
+      time.vulnerable == vulnerable_time(program, run, register, bit, 0)
+    }
+  }
+
   var timers = [Timer {}; register_count]
+  spec var walked_to = run.cycles.size
+  prove every register, timer in timers { timer.has_timed(program, run, register, walked_to) } by {
+    starts_right(program, run, register)
+  }
+
   liveness.walk_back(program, run, (number, masks) => {
+    invariant every register, timer in timers { timer.has_timed(program, run, register, walked_to) }
+
+    spec earlier = timers
+    spec walked_to -= 1
+    prove walked_to == number
+
     // No other register's mask can have changed.
     program.code[run.cycles[number].pc].each_register(register => {
-      edit timer = timers[register]
-      if timer.mask != masks[register] {
-        timer.count_until(run.cycles.size - 1 - number)
-        timer.mask = masks[register]
-      }
+      timers[register].change_mask(masks[register], run.cycles.size - 1 - number)
     })
+
+    prove every register, timer in timers {
+      timer.has_timed(program, run, register, walked_to)
+    } by {
+      keeps_time(program, run, register, number, earlier[register], timer)
+    }
   })
 
   for edit timer in timers { timer.count_until(run.cycles.size) }
@@ -51,18 +85,32 @@ type Timer { mask: Mask = 0, elapsed: Int = 0, time: [[Int; 256]; 4] = [[0; 256]
     every cycles in @time[byte] { cycles >= 0 }
   }
 
+// The mask is the register's vulnerable bits from `elapsed` on.
+inline fn Timer.change_mask(edit self, mask: Mask, elapsed: Int) {
+  require elapsed >= @elapsed
+  claim @mask == mask and @elapsed <= elapsed
+  claim @matches(old self, elapsed)
+
+  if @mask == mask { return }
+  @count_until(elapsed)
+  @mask = mask
+}
+
 // Counts the cycles since the last call, through all of which the mask has stayed the same.
 inline fn Timer.count_until(edit self, elapsed: Int) {
   require elapsed >= @elapsed
-  claim @elapsed == elapsed
+  claim @elapsed == elapsed and @mask == old @mask
+  claim @matches(old self, elapsed)
 
   (mask, duration) = (@mask, elapsed - @elapsed)
   for byte in 0..4 { @time[byte][(mask >> (8 * byte)) & 0xff] += duration }
   @elapsed = elapsed
+  proof counting_keeps_totals(old self, self)
 }
 
 fn Timer.exposure(self) -> Exposure {
   claim result.accounts_for(@elapsed)
+  claim every bit, time in result.bits { time.vulnerable == @vulnerable_by(@elapsed, bit) }
 
   Exposure { bits: List.filled_by(word_bits, bit => time_of_bit(@time[bit / 8], bit % 8)) }
 }
@@ -71,9 +119,12 @@ fn time_of_bit(time_by_value: [Int], bit: Int) -> BitTime {
   require every time in time_by_value { time >= 0 }
   claim result.vulnerable >= 0 and result.harmless >= 0
   claim result.vulnerable + result.harmless == time_by_value.sum()
+  claim result.vulnerable == time_with_bit(time_by_value, bit, time_by_value.size)
 
   var vulnerable = 0, harmless = 0
   for value, time in time_by_value {
+    invariant vulnerable == time_with_bit(time_by_value, bit, value)
+
     if (value >> bit) & 1 == 1 { vulnerable += time } else { harmless += time }
   }
 
