@@ -24,5 +24,5 @@ SPEC.md is a brief, so these were decided here.
 - `xor` or `sub` of a register with itself doesn't read it.
 - Registers with the same score are chosen by lowest number.
 - Samples come only from registers that the program names. A moment with no bit of one kind gives no flip of that kind.
-- A rerun has overrun once it takes twice the run's length plus 1,000 cycles. It's counted under the first thing that goes wrong.
+- A rerun has overrun if it's still running after twice the run's length plus 1,000 cycles, counted from the start of the run. It's counted under the first thing that goes wrong.
 - The same program and options always give the same report. Percentages round down.

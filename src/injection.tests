@@ -29,6 +29,46 @@ test "a flip that changes the path but not the output does no harm" {
   expect trial.outcome == :unchanged and not trial.refutes_analysis()
 }
 
+test "a rerun may take twice the run's length plus 1,000 cycles, and no more" {
+  length = each(1, 2, 300)
+  (rerun_length, outcome) =
+    each((2 * length + 1000, Outcome.unchanged), (2 * length + 1001, Outcome.overran))
+  detour = "mov r2, 0\n".repeat(rerun_length - length)
+  source = "out 0\n".repeat(length - 1) + "beq r1, 0, end\n{detour}end:"
+
+  // The limit counts from the start of the run, and not from the flip.
+  expect trial_of(source, each(0, length - 1), 0).outcome == outcome
+}
+
+test "a rerun is counted under the first thing that goes wrong" {
+  (crash, spin) = (".word 0\nload r2, [r1]", "spin: bne r1, 0, spin")
+  (source, outcome) = each(
+    ("out r1\n{crash}", Outcome.wrong_output),
+    ("out r1\n{spin}", Outcome.wrong_output),
+    ("{crash}\nout r1", Outcome.crashed),
+    ("{spin}\nout r1", Outcome.overran),
+  )
+  expect trial_of(source, 0, 31).outcome == outcome
+}
+
+test "each flip gets a rerun of its own, however many there are" {
+  example = samples.of("out 7\nout 8\nand r1, r1, 0x49\nout r1")
+  flips = List.filled_by(each(0, 1, 7, 8, 9, 30), bit => {
+    Flip { cycle: bit / 10, register: 1, bit, is_vulnerable: true }
+  })
+
+  expect try_all(example.program, example.run, flips) == flips.map(flip => {
+    Trial { flip, outcome: if flip.bit is 0 | 3 | 6 { :wrong_output } else { :unchanged } }
+  })
+}
+
+test "samples reach every bit of the named registers at every moment, and no others" {
+  example = samples.of("mov r3, r15\nout r3")
+  flips = sample(example.program, example.run, 1500, 1)
+  expect flips.all(flip => flip.register is 3 | 15)
+  expect Set.of(flips).size == 2 * 2 * 32
+}
+
 test "there's nothing to sample in a program with no cycles or no registers" {
   example = samples.of(each("", "out 1"))
   expect sample(example.program, example.run, 10, 1).is_empty()
@@ -44,7 +84,7 @@ test "samples carry the analysis's verdicts, and end as a plain rerun does" (see
     Flip { cycle, register, bit, is_vulnerable } = trial.flip
     flipped[register] = 1 << bit
     expect is_vulnerable == (history[cycle][register] & flipped[register] != 0)
-    outputs = example.outputs_with_flips(cycle, flipped, deadline(example.run))
+    outputs = example.outputs_with_flips(cycle, flipped, 2 * history.size + 1000)
     expect (trial.outcome == :unchanged) == (outputs == example.run.outputs)
     expect not trial.refutes_analysis()
   }
