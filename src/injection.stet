@@ -3,8 +3,10 @@ import parallel
 import random { Rng }
 import ./alu
 import ./liveness { Masks }
-import ./machine { Machine, Program, register_count }
-import ./recording { Run }
+import ./machine { Instruction, Machine, Program, register_count }
+import ./recording { Run, outputs_before, state_before }
+
+part proofs/injection
 
 // A bit to flip just before a cycle, and what the analysis said about it.
 pub data Flip { cycle: Int, register: Int, bit: Int, is_vulnerable: Bool }
@@ -20,6 +22,20 @@ pub data Trial { flip: Flip, outcome: Outcome }
 
 // Whether this flip did harm, though the analysis said that it couldn't.
 pub fn Trial.refutes_analysis(self) -> Bool { not @flip.is_vulnerable and @outcome != :unchanged }
+
+// Whether the program, with this one bit flipped, stops in time and gives the recorded outputs. A
+// machine that crashes stays where it is, so it never stops.
+pub spec fn Flip.does_no_harm(self, program: Program, run: Run) -> Bool {
+  if not @is_within(run) { return false }
+  hit = state_before(program, @cycle).flipped(@register, @bit)
+  cycles_left = 2 * run.cycles.size + 1000 - @cycle
+  not hit.after(program.code, cycles_left).is_running(program.code)
+    and outputs_before(program, @cycle) + hit.outputs(program.code, cycles_left) == run.outputs
+}
+
+fn Flip.is_within(self, run: Run) -> Bool {
+  0 <= @cycle < run.cycles.size and 0 <= @register < register_count and 0 <= @bit < alu.word_bits
+}
 
 // Draws `count` moments of the run, and at each a harmless bit and a vulnerable one, if it has
 // them. It leaves out registers that the program never names, since flipping those would test
@@ -68,26 +84,53 @@ const team_count = 8
 
 // Tries each flip in a run of its own, on all cores. The flips must be in order of time.
 pub fn try_all(program: Program, run: Run, flips: [Flip]) -> List<Trial> {
-  by_team = parallel.filled_by(team_count, team => {
-    // A team's runs are the same up to their flips, so that part is only run once.
-    var clean = Replay { state: Machine.new(program) }, outcomes = List<Outcome>()
-    for at in team..flips.size by team_count {
-      flip = flips[at]
-      if clean.advance(program, run, until: flip.cycle) != :overran {
-        panic("the replay strayed from the recorded run")
-      }
+  claim result.size == flips.size
+  claim every at, trial in result {
+    trial.flip == flips[at]
+      and (trial.outcome == :unchanged) == flips[at].does_no_harm(program, run)
+  }
 
-      var hit = copy clean
-      hit.state.registers[flip.register] ^= 1 << flip.bit
-      outcomes.push(hit.advance(program, run, until: deadline(run)))
-    }
-
-    outcomes
-  })
-
+  by_team = parallel.filled_by(team_count, team => try_share(program, run, flips, team))
   List.filled_by(flips.size, at => {
     Trial { flip: flips[at], outcome: by_team[at % team_count][at / team_count] }
   })
+}
+
+// A team's runs are the same up to their flips, so that part is only run once.
+fn try_share(program: Program, run: Run, flips: [Flip], team: Int) -> List<Outcome> {
+  require 0 <= team < team_count
+  claim every turn, outcome in result {
+    at = team + turn * team_count
+    at < flips.size and (outcome == :unchanged) == flips[at].does_no_harm(program, run)
+  }
+
+  var clean = Replay { state: Machine.new(program) }, outcomes = List<Outcome>()
+  for at in team..flips.size by team_count {
+    invariant at == team + outcomes.size * team_count
+    invariant clean.is_clean(program, run)
+
+    outcomes.push(clean.try_flip(program, run, flips[at]))
+  }
+
+  outcomes
+}
+
+// Runs on to the flip's cycle, and then flips the bit in a copy and runs that to its end.
+fn Replay.try_flip(edit self, program: Program, run: Run, flip: Flip) -> Outcome {
+  proved require @is_clean(program, run)
+  require flip.is_within(run)
+  claim @is_clean(program, run)
+  claim (result == :unchanged) == flip.does_no_harm(program, run)
+
+  if @advance(program, run, until: flip.cycle) != :overran {
+    panic("the replay strayed from the recorded run")
+  }
+
+  proof runs_join(Machine.new(program), program.code, old @cycle, flip.cycle - old @cycle)
+  var hit = copy self
+  hit.state.registers[flip.register] ^= 1 << flip.bit
+  prove hit.state == state_before(program, flip.cycle).flipped(flip.register, flip.bit)
+  hit.advance(program, run, until: deadline(run))
 }
 
 // A flip can start an endless loop, so a run that reaches this cycle is given up.
@@ -98,8 +141,19 @@ type Replay { state: Machine, cycle: Int = 0, output_count: Int = 0 }
 
 // Runs until the program stops or goes wrong. Returns `overran` if it reaches cycle `until` first.
 fn Replay.advance(edit self, program: Program, run: Run, until: Int) -> Outcome {
+  proved require 0 <= @output_count <= run.outputs.size
+  claim if result == :overran { @cycle == until and @follows(old self, program, run, until) }
+  claim if old @cycle <= until {
+    (result == :unchanged) == (old self).ends_well(program, run, until)
+  }
+
+  spec start = self
   var cycle = @cycle
   while @state.is_running(program.code) {
+    invariant @follows(start, program, run, cycle)
+    invariant start.cycle > until or cycle <= until
+
+    proof outcome_is_settled(start, self, program, run, cycle, until)
     if cycle == until {
       @cycle = cycle
       return :overran
@@ -117,5 +171,6 @@ fn Replay.advance(edit self, program: Program, run: Run, until: Int) -> Outcome 
     cycle += 1
   }
 
+  proof outcome_is_settled(start, self, program, run, cycle, until)
   if @output_count == run.outputs.size { :unchanged } else { :wrong_output }
 }
