@@ -2,6 +2,7 @@
 import parallel
 import random { Rng }
 import ./alu
+import ./demand { has_bit }
 import ./liveness { Masks }
 import ./machine { Instruction, Machine, Program, register_count }
 import ./recording { Run, outputs_before, state_before }
@@ -37,10 +38,29 @@ fn Flip.is_within(self, run: Run) -> Bool {
   0 <= @cycle < run.cycles.size and 0 <= @register < register_count and 0 <= @bit < alu.word_bits
 }
 
+// Whether the flip carries the verdict that the analysis gave its bit at its moment.
+pub spec fn Flip.has_verdict(self, program: Program, run: Run) -> Bool {
+  @is_within(run)
+    and @is_vulnerable == liveness.is_vulnerable(program, run, @cycle, @register, @bit)
+}
+
+// The check raises no false alarm: a flip that the analysis marked harmless always passes it.
+pub proof fn harmless_flip_passes(program: Program, run: Run, flip: Flip) {
+  require run.is_of(program), flip.has_verdict(program, run), not flip.is_vulnerable
+  claim flip.does_no_harm(program, run)
+
+  liveness.harmless_flip_changes_nothing(program, run, flip.cycle, flip.register, flip.bit)
+  hit = state_before(program, flip.cycle).flipped(flip.register, flip.bit)
+  cycles_left = run.cycles.size - flip.cycle
+  stays_put(hit, program.code, cycles_left, cycles_left + run.cycles.size + 1000)
+}
+
 // Draws `count` moments of the run, and at each a harmless bit and a vulnerable one, if it has
 // them. It leaves out registers that the program never names, since flipping those would test
 // nothing. The flips are in order of time.
 pub fn sample(program: Program, run: Run, count: Int, seed: Int) -> List<Flip> {
+  claim every flip in result { flip.has_verdict(program, run) }
+
   var flips = List<Flip>()
   if count == 0 or run.cycles.is_empty() { return flips }
   var rng = random.new(seed), is_named = [false; register_count]
@@ -51,7 +71,11 @@ pub fn sample(program: Program, run: Run, count: Int, seed: Int) -> List<Flip> {
   var moments = List.filled_by(count, _ => rng.below(run.cycles.size))
   moments.sort()
   liveness.walk_back(program, run, (cycle, masks) => {
+    invariant every flip in flips { flip.has_verdict(program, run) }
+
     while moments.last() == cycle {
+      invariant every flip in flips { flip.has_verdict(program, run) }
+
       _ = moments.pop()
       for is_vulnerable in [false, true] {
         candidates = bits_marked(is_vulnerable, cycle, masks, is_named)
@@ -65,6 +89,13 @@ pub fn sample(program: Program, run: Run, count: Int, seed: Int) -> List<Flip> {
 }
 
 fn bits_marked(is_vulnerable: Bool, cycle: Int, masks: Masks, is_named: [Bool]) -> List<Flip> {
+  claim every flip in result {
+    flip.cycle == cycle
+      and 0 <= flip.register < register_count
+      and 0 <= flip.bit < alu.word_bits
+      and flip.is_vulnerable == has_bit(masks[flip.register], flip.bit)
+  }
+
   var flips = List<Flip>()
   for register, mask in masks {
     if not is_named[register] { continue }
