@@ -6,8 +6,9 @@ import io
 import system
 import ./assembler
 import ./exposure
-import ./injection { Trial }
-import ./recording
+import ./injection { Flip, Trial }
+import ./machine { Program }
+import ./recording { Run }
 import ./report
 import ./shielding
 
@@ -50,6 +51,17 @@ fn bad_program(options: Options, line_number: Int, message: Str) -> Failure {
 }
 
 fn examine(options: Options) {
+  // The flips that were sampled are all checked, and a refutation is passed on.
+  claim if succeeds {
+    any injection.sample(program, run, count, seed) returned flips {
+      count == options.samples
+        and seed == options.seed
+        and check_flips(program, run, flips) returned _
+    }
+  }
+
+  claim if check_flips failed Failure.refuted(_) { fails Failure.refuted(_) }
+
   assembly = assembler.assemble(read_source(options.program)) catch assembler.Error(error) {
     fail bad_program(options, error.line_number, error.message)
   }
@@ -72,7 +84,18 @@ fn examine(options: Options) {
   print(report.shield_summary(scores, shielded))
 
   flips = injection.sample(assembly.program, run, options.samples, options.seed)
-  trials = injection.try_all(assembly.program, run, flips)
+  check_flips(assembly.program, run, flips)
+}
+
+fn check_flips(program: Program, run: Run, flips: [Flip]) {
+  // It only succeeds if no flip that was marked harmless does harm, and only says that the analysis
+  // is wrong if one does.
+  spec all_pass = every flip in flips { flip.is_vulnerable or flip.does_no_harm(program, run) }
+  claim if succeeds { all_pass }
+  claim if fails Failure.refuted(_) { not all_pass }
+  claim if print never failed and not all_pass { fails Failure.refuted(_) }
+
+  trials = injection.try_all(program, run, flips)
   print(report.trial_table(trials))
   confirm(trials)
 }
@@ -90,16 +113,20 @@ fn report_error(exit_code: u8, message: Str) -> u8 {
   io.report(exit_code, "mattered: {system.unquoted_line(message)}")
 }
 
-fn main() -> u8 {
-  options = cli.read<Options>("mattered") catch error { return cli.report(error) }
-  examine(options) catch failure {
-    return match failure {
-      :bad_program(message) => report_error(1, message)
-      :read_failed(message) => report_error(2, message)
-      :write_failed(message) => report_error(3, message)
-      :refuted(message) => report_error(4, message)
-    }
+fn report_failure(failure: Failure) -> u8 {
+  match failure {
+    :bad_program(message) => report_error(1, message)
+    :read_failed(message) => report_error(2, message)
+    :write_failed(message) => report_error(3, message)
+    :refuted(message) => report_error(4, message)
   }
+}
 
+fn main() -> u8 {
+  claim if examine failed { result != 0 }
+  claim if examine failed Failure.refuted(_) { result == 4 }
+
+  options = cli.read<Options>("mattered") catch error { return cli.report(error) }
+  examine(options) catch failure { return report_failure(failure) }
   0
 }
