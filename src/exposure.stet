@@ -34,6 +34,13 @@ pub spec fn vulnerable_time(
     .count(moment => is_vulnerable(program, run, moment, register, bit))
 }
 
+// Whether each register's score is the number of its bit-cycles that are marked vulnerable.
+pub spec fn are_scores_of(scores: [Int], program: Program, run: Run) -> Bool {
+  scores.size == register_count and every register, score in scores {
+    score == range_list(0, word_bits).sum(bit => vulnerable_time(program, run, register, bit, 0))
+  }
+}
+
 // Returns each register's exposure.
 pub fn measure(program: Program, run: Run) -> List<Exposure> {
   claim result.size == register_count

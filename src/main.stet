@@ -51,10 +51,39 @@ fn bad_program(options: Options, line_number: Int, message: Str) -> Failure {
 }
 
 fn examine(options: Options) {
+  // A program that's malformed, crashes or never stops gets an error, and never a report.
+  claim before print(_) { recording.record returned _ }
+  claim never uses Stdout except [print]
+  claim never uses Console except [print]
+  claim if assembler.assemble failed or recording.record failed { fails Failure.bad_program(_) }
+  claim before recording.record(program, max_cycles) {
+    max_cycles == options.max_cycles
+      and any assembler.assemble(_) returned assembly { program == assembly.program }
+  }
+
+  // The registers are chosen by their vulnerable bit-cycles in that run, within the user's limit.
+  claim before shielding.choose(scores, limit) {
+    limit == options.protect and any recording.record(program, _) returned run {
+      exposure.are_scores_of(scores, program, run)
+    }
+  }
+
+  // The report is given those times and that choice.
+  claim before report.register_table(exposures, shielded, length) {
+    shielding.choose returned shielded and any recording.record(program, _) returned run {
+      exposure.measure(program, run) returned exposures and length == run.cycles.size
+    }
+  }
+
+  claim before report.shield_summary(scores, shielded) {
+    shielding.choose(scores) returned shielded
+  }
+
   // The flips that were sampled are all checked, and a refutation is passed on.
   claim if succeeds {
     any injection.sample(program, run, count, seed) returned flips {
-      count == options.samples
+      recording.record(program) returned run
+        and count == options.samples
         and seed == options.seed
         and check_flips(program, run, flips) returned _
     }
@@ -124,6 +153,7 @@ fn report_failure(failure: Failure) -> u8 {
 
 fn main() -> u8 {
   claim if examine failed { result != 0 }
+  claim if examine failed Failure.bad_program(_) { result == 1 }
   claim if examine failed Failure.refuted(_) { result == 4 }
 
   options = cli.read<Options>("mattered") catch error { return cli.report(error) }
