@@ -1,5 +1,6 @@
 // These tests run the real main on a simulated machine.
 import server/scenarios { CommandResult, run_command, start_command }
+import ./reference
 import ./samples
 
 const nibble = "mov r1, 0xab\nand r2, r1, 0x0f\nout r2\n"
@@ -11,8 +12,8 @@ fn with_tool(scene: fn()) {
 }
 
 // Returns the report's lines, with single spaces between their columns.
-fn report_lines(arguments: Str) -> List<Text> {
-  run_command(arguments).stdout.lines().map(line => line.words().list().join(" "))
+fn report_lines(arguments: Str, input: Str = "") -> List<Text> {
+  run_command(arguments, input: input).stdout.lines().map(line => line.words().list().join(" "))
 }
 
 fn refused(exit_code: u8, message: Str) -> CommandResult {
@@ -43,6 +44,23 @@ test "the report scores each register, and protects the best" with scenarios {
   })
 }
 
+test "shares and tenths round down, and only a whole run is shown as always" with scenarios {
+  with_tool(() => {
+    // Of 2,000 cycles, r1 is vulnerable in the first one, and r2 in all but the last.
+    lines = report_lines("- --samples 0", "out r1\n" + "out r2\n".repeat(1998) + "halt")
+    expect lines.has("r1 32 63,968 0.0% 00000000 00000000 00000000 00000000 protect")
+    expect lines.has("r2 63,968 32 99.9% 99999999 99999999 99999999 99999999 protect")
+  })
+}
+
+test "the options have the defaults that README.md gives" with scenarios {
+  with_tool(() => {
+    source = "out r1\nout r2\nout r3\nout r4\nout r5\nout r6"
+    expect run_command("- --trace 2", input: source)
+      == run_command("- --trace 2 --from 0 --protect 4 --samples 100 --seed 1", input: source)
+  })
+}
+
 test "--bits lists both times for every bit" with scenarios {
   with_tool(() => {
     rows = report_lines("nibble --bits")
@@ -65,6 +83,42 @@ test "--trace lists the cycles that were asked for" with scenarios {
     lines = report_lines("nibble {options}")
     expect cycles.map(cycle => lines.has(cycle)) == listed
     expect report_lines("nibble --trace 1 --from 3").has("The run has no cycle 3 to trace.")
+  })
+}
+
+type Limit = Int where 0 <= it <= 8
+
+test "the printed times, scores and choice match a count of the verdicts" (seed: Int, limit: Limit)
+    with scenarios {
+  example = samples.generated(seed)
+  history = example.history()
+  behavior = reference.run(example.source)
+  with_tool(() => {
+    lines = report_lines("- --bits --outputs --samples 0 -p {limit}", example.source)
+    expect lines[0].starts_with("The run took {behavior.length} cycles ")
+    expect lines[0].ends_with(": " + behavior.outputs.map(word => "{word}").join(" "))
+
+    var scores = List.filled(16, 0)
+    for register in 0..16 {
+      for bit in 0..32 {
+        vulnerable = history.count(masks => (masks[register] >> bit) & 1 == 1)
+        expect lines.has("r{register} {bit} {vulnerable} {behavior.length - vulnerable}")
+        scores[register] += vulnerable
+      }
+    }
+
+    ranked = List.filled_by(16, register => register).sorted_by(register => -scores[register])
+    chosen = ranked.first_items(limit).filter(register => scores[register] > 0)
+    for register, score in scores {
+      start = "r{register} {score.with_commas()} {(32 * behavior.length - score).with_commas()} "
+      row = lines.first_where(line => line.starts_with(start) and line.contains("%"))
+      expect row?.ends_with(" protect") == chosen.has(register)
+    }
+
+    names = if limit == 0 { "nothing" } else { chosen.map(register => "r{register}").join(", ") }
+    covered = chosen.sum(register => scores[register]).with_commas()
+    summary = "Protect {names}. That covers {covered} of {scores.sum().with_commas()} "
+    expect lines.any(line => line.starts_with(summary))
   })
 }
 
