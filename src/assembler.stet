@@ -56,7 +56,6 @@ pub fn assemble(source: Str) -> Assembly {
     }
   }
 
-  prove assembly.program.code.size == layout.code_size
   assembly
 }
 

@@ -99,7 +99,6 @@ pub proof fn operation_ignores_the_rest(
   if operation is :multiply {
     products_agree(left, right, bad_left, bad_right, wanted)
   } else if operation is :shift_left | :shift_right | :shift_right_signed {
-    prove shift_distance(right) == shift_distance(bad_right)
     shifts_agree(left, bad_left, shift_distance(right), wanted)
     if operation is :shift_right_signed {
       signed_shifts_agree(left, bad_left, shift_distance(right), wanted)

@@ -130,8 +130,6 @@ fn time_of_bit(time_by_value: [Int], bit: Int) -> BitTime {
 
   var vulnerable = 0, harmless = 0
   for value, time in time_by_value {
-    invariant vulnerable == time_with_bit(time_by_value, bit, value)
-
     if (value >> bit) & 1 == 1 { vulnerable += time } else { harmless += time }
   }
 

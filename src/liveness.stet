@@ -151,6 +151,7 @@ pub proof fn overwritten_value_is_harmless(
   require every number in moment..=last { not reads(program.code[run.cycles[number].pc], register) }
   claim live_before(program, run.cycles, moment).registers[register] == 0
 
+  // A value that's never read is like one whose bits are all masked.
   masked_bits_are_harmless(program, run, register, all_bits, moment, last)
 }
 

@@ -53,6 +53,8 @@ pub fn record(program: Program, max_cycles: Int) -> Run {
   var state = Machine.new(program), cycles = List<Cycle>(), outputs = List<Word>()
   while state.is_running(program.code) {
     invariant state == state_before(program, cycles.size)
+
+    // No output has been dropped, added or changed so far.
     invariant outputs == outputs_before(program, cycles.size)
 
     pc = state.pc

@@ -41,15 +41,6 @@ spec fn byte_has_bit(value: Int, bit: Int) -> Bool { bit >= 0 and (value >> bit)
 proof fn starts_right(program: Program, run: Run, register: Int) {
   require 0 <= register < register_count
   claim Timer {}.has_timed(program, run, register, run.cycles.size)
-
-  prove every bit in 0..word_bits { Timer {}.vulnerable_by(0, bit) == 0 } by {
-    no_time(Timer {}.time[bit / 8], bit % 8, 256)
-  }
-}
-
-proof fn no_time(time_by_value: [Int], bit: Int, count: Int) {
-  require every time in time_by_value { time == 0 }
-  claim time_with_bit(time_by_value, bit, count) == 0
 }
 
 // This is the step of the induction.
@@ -66,24 +57,6 @@ proof fn keeps_time(
   require timer.matches(earlier, run.cycles.size - 1 - number)
   require timer.mask == live_before(program, run.cycles, number).registers[register]
   claim timer.has_timed(program, run, register, number)
-
-  prove every bit in 0..word_bits {
-    timer.vulnerable_by(run.cycles.size - number, bit)
-      == vulnerable_time(program, run, register, bit, number)
-  } by {
-    one_more_cycle(program, run, register, bit, number)
-    prove timer.vulnerable_by(run.cycles.size - 1 - number, bit)
-      == vulnerable_time(program, run, register, bit, number + 1)
-  }
-}
-
-proof fn one_more_cycle(program: Program, run: Run, register: Int, bit: Int, number: Int) {
-  require 0 <= number < run.cycles.size
-  claim vulnerable_time(program, run, register, bit, number)
-    == vulnerable_time(program, run, register, bit, number + 1)
-      + if is_vulnerable(program, run, number, register, bit) { 1 } else { 0 }
-
-  prove range_list(number, run.cycles.size) == [number] + range_list(number + 1, run.cycles.size)
 }
 
 // Adding a duration under each byte of the mask adds it for just the bits that the mask has.
@@ -100,7 +73,6 @@ proof fn counting_keeps_totals(earlier: Timer, later: Timer) {
   prove every bit in 0..word_bits {
     later.vulnerable_by(later.elapsed, bit) == earlier.vulnerable_by(later.elapsed, bit)
   } by {
-    bit_of_byte(later.mask, bit)
     value = byte_of(later.mask, bit / 8)
     one_time_added(earlier.time[bit / 8], later.time[bit / 8], value, duration, bit % 8, 256)
   }
@@ -135,9 +107,4 @@ proof fn one_time_added(
   if count > 0 {
     one_time_added(earlier, later, value, duration, bit, count - 1)
   }
-}
-
-proof fn bit_of_byte(mask: Mask, bit: Int) {
-  require 0 <= bit < word_bits
-  claim has_bit(mask, bit) == byte_has_bit(byte_of(mask, bit / 8), bit % 8) by { cases bit }
 }

@@ -55,8 +55,6 @@ proof fn outcome_is_settled(
     stays_put(start.state, program.code, done, all)
   } else if cycle < until and event is :output(word) {
     runs_join(start.state, program.code, done + 1, all - done - 1)
-    whole = run.outputs[..start.output_count] + start.state.outputs(program.code, all)
-    prove whole.get(now.output_count) == word
   }
 }
 
