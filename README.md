@@ -90,21 +90,59 @@ memory is just what the program declares, and an address outside it is a crash.
 
 ## What's proved
 
+The proofs are about the processor as src/machine.stet and src/alu.stet define it. They cover the
+calls that return, so they don't rule out a panic or running out of memory.
+
+- **The recorded run is the real one.** Its cycles and outputs are those that the program gives,
+  from its start until it stops. A program is only said to crash or run too long if it does
+  (`record` in src/recording.stet).
 - **Flipping harmless bits never changes the output.** Take any program that runs to its end, and any
   cycle, and flip one or many of the bits that the backward walk marks harmless then. The program
-  gives the same outputs in the same cycles, doesn't crash, and stops at the same time
+  gives the recorded outputs in the same cycles, doesn't crash, and stops at the same time
   (`harmless_bits_change_nothing` in src/liveness.stet).
-- **The times add up.** For every bit, vulnerable and harmless time add up exactly to the run's
-  length, and neither is negative. That each cycle goes to the right one of the two is only tested.
-- **The best registers are chosen.** Given the scores, no unprotected register scores higher than a
-  chosen one, and no more are chosen than the limit. No shield goes to a register that scores 0, and
-  none is left over while a register with a score goes without.
+- **Overwritten values and masked bits are harmless.** A register is harmless from any moment after
+  which nothing reads it until it's overwritten or the run ends. If it's only read by `and` or `or`
+  with a mask on the right, the bits that every such mask removes are harmless
+  (`overwritten_value_is_harmless` and `masked_bits_are_harmless`). Following that back through
+  other registers, shifts and memory is only tested.
+- **The times add up, and are the verdicts' times.** A bit's vulnerable time is the number of cycles
+  before which the walk marks it vulnerable, and its harmless time is the rest of the run
+  (`measure` in src/exposure.stet).
+- **The best registers are chosen.** The command chooses by each register's total of those
+  vulnerable times. No unprotected register scores higher than a chosen one, and no more are chosen
+  than `--protect` allows. No shield goes to a register that scores 0, and none is left over while a
+  register with a score goes without. The table of registers and the "Protect" line are made from
+  those times and that choice, but their text is only tested (`choose` in src/shielding.stet, and
+  `examine` in src/main.stet).
+- **The check really flips bits.** Each sample carries the walk's verdict on its bit. It counts as
+  unchanged exactly when the program, with just that bit flipped, gives the recorded outputs and
+  stops within twice the run's length plus 1,000 cycles (`sample` and `try_all` in
+  src/injection.stet). If a flip marked harmless isn't unchanged, the command exits with 4, or with
+  another error if it couldn't write the report. Drawing the samples, and telling the three kinds of
+  harm apart, are only tested.
+- **A bad program gets no report.** Nothing of the report is printed until the program has been
+  assembled and has run to its end. If either fails, the command exits with 1.
+- **The assembler's rewrites keep an instruction's meaning,** whatever the registers hold. `mov`
+  copies, `halt` jumps to where the program stops, and an operation gives the same result when it's
+  rewritten, as `xor r1, r1, r1` and `and r1, 0xff, r2` are (src/assembler.stet). Reading the text
+  is only tested.
 
 ## What's only tested
 
-- That the assembler and the processor do what the table above says, and the text of the report.
-- That overwritten values and masked bits are found harmless, from one end of a run to the other.
-- The totals, against a count of every bit in every cycle of generated programs.
-- The sampled flips, against plain reruns. Those flips then check the analysis again each time the
-  command runs.
-- The errors for a program that's malformed, crashes or runs too long.
+- That the assembler and the processor do what the table above says: which instruction each name
+  stands for, what it computes, and how operands, labels and data are read. They're compared with a
+  plain processor that runs the text and shares no code with them (src/reference.tests), on edge
+  values and generated programs.
+- Which programs are malformed, the wording of errors, and exit codes 2 and 3.
+- That the assembler moves a constant mask to the right, and that `xor r1, r1, r1` reads nothing.
+- That the walk finds more bits harmless than is proved above, as in sums, shifts, comparisons and
+  memory.
+- The text of the report. Its times, scores and choice are compared with a count of every bit in
+  every cycle of generated programs.
+- That ties go to the lower register, and how many samples are drawn and from where.
+
+## What's checked as it runs
+
+- The sampled flips check the analysis again each time the command runs.
+- The command panics if a sample is outside the run, or if the run that's replayed up to a flip
+  gives a wrong output, crashes or stops early.
