@@ -144,5 +144,5 @@ calls that return, so they don't rule out a panic or running out of memory.
 ## What's checked as it runs
 
 - The sampled flips check the analysis again each time the command runs.
-- The command panics if a sample is outside the run, or if the run that's replayed up to a flip
-  gives a wrong output, crashes or stops early.
+- The command panics if the run that's replayed up to a flip gives a wrong output, crashes or stops
+  early.

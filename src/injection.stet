@@ -34,7 +34,7 @@ pub spec fn Flip.does_no_harm(self, program: Program, run: Run) -> Bool {
     and outputs_before(program, @cycle) + hit.outputs(program.code, cycles_left) == run.outputs
 }
 
-fn Flip.is_within(self, run: Run) -> Bool {
+pub spec fn Flip.is_within(self, run: Run) -> Bool {
   0 <= @cycle < run.cycles.size and 0 <= @register < register_count and 0 <= @bit < alu.word_bits
 }
 
@@ -115,6 +115,7 @@ const team_count = 8
 
 // Tries each flip in a run of its own, on all cores. The flips must be in order of time.
 pub fn try_all(program: Program, run: Run, flips: [Flip]) -> List<Trial> {
+  proved require every flip in flips { flip.is_within(run) }
   claim result.size == flips.size
   claim every at, trial in result {
     trial.flip == flips[at]
@@ -130,6 +131,7 @@ pub fn try_all(program: Program, run: Run, flips: [Flip]) -> List<Trial> {
 // A team's runs are the same up to their flips, so that part is only run once.
 fn try_share(program: Program, run: Run, flips: [Flip], team: Int) -> List<Outcome> {
   require 0 <= team < team_count
+  proved require every flip in flips { flip.is_within(run) }
   claim every turn, outcome in result {
     at = team + turn * team_count
     at < flips.size and (outcome == :unchanged) == flips[at].does_no_harm(program, run)
@@ -149,7 +151,7 @@ fn try_share(program: Program, run: Run, flips: [Flip], team: Int) -> List<Outco
 // Runs on to the flip's cycle, and then flips the bit in a copy and runs that to its end.
 fn Replay.try_flip(edit self, program: Program, run: Run, flip: Flip) -> Outcome {
   proved require @is_clean(program, run)
-  require flip.is_within(run)
+  proved require flip.is_within(run)
   claim @is_clean(program, run)
   claim (result == :unchanged) == flip.does_no_harm(program, run)
 

@@ -117,6 +117,8 @@ fn examine(options: Options) {
 }
 
 fn check_flips(program: Program, run: Run, flips: [Flip]) {
+  proved require every flip in flips { flip.is_within(run) }
+
   // It only succeeds if no flip that was marked harmless does harm, and only says that the analysis
   // is wrong if one does.
   spec all_pass = every flip in flips { flip.is_vulnerable or flip.does_no_harm(program, run) }
