@@ -74,11 +74,39 @@ test "there's nothing to sample in a program with no cycles or no registers" {
   expect sample(example.program, example.run, 10, 1).is_empty()
 }
 
+// Each of the `count` moments has to give one flip of each kind that a named register has then.
+fn expect_both_kinds(example: samples.Sample, flips: [Flip], count: Int) {
+  var named = Set<Int>(), moments = 0
+  for instruction in example.program.code {
+    instruction.each_register(register => { named.add(register) })
+  }
+
+  for cycle, masks in example.history() {
+    harmless = flips.count(flip => flip.cycle == cycle and not flip.is_vulnerable)
+    vulnerable = flips.count(flip => flip.cycle == cycle and flip.is_vulnerable)
+    draws = max(harmless, vulnerable)
+    expect harmless
+      == if named.any(register => masks[register] != alu.all_bits) { draws } else { 0 }
+    expect vulnerable == if named.any(register => masks[register] != 0) { draws } else { 0 }
+    moments += draws
+  }
+
+  expect moments == count
+}
+
+test "a moment at which every named register is wholly vulnerable gives no harmless flip" {
+  seed = -167817894494493216
+  example = samples.generated(seed)
+  flips = sample(example.program, example.run, 10, seed)
+  expect_both_kinds(example, flips, 10)
+  expect flips.count(flip => not flip.is_vulnerable) == 8
+}
+
 test "samples carry the analysis's verdicts, and end as a plain rerun does" (seed: Int) {
   example = samples.generated(seed)
   history = example.history()
   trials = try_all(example.program, example.run, sample(example.program, example.run, 10, seed))
-  expect trials.count(trial => not trial.flip.is_vulnerable) == 10
+  expect_both_kinds(example, trials.map(trial => trial.flip), 10)
   for trial in trials {
     var flipped: Masks = [0; register_count]
     Flip { cycle, register, bit, is_vulnerable } = trial.flip
