@@ -53,6 +53,18 @@ test "a label names the code or data that follows it" {
   expect assembly.origins[0] == Origin { line_number: 3, text: "out second" }
 }
 
+test "a label at the end of the code that names the data after it isn't a branch's target" {
+  expect refusal(".word 7, 8\nmov r1, 3\nbeq r1, 3, done\nout 111\nout 222\ndone:\nt: .word 1")
+    == "3: 'done' names data, not code; a label names whatever comes after it"
+}
+
+test "a label at the end of the data that names the code after it isn't an address" {
+  expect refusal("t: .word 5, 6, 7\nt_end:\nload r1, [t_end-1]\nout r1")
+    == "3: 't_end' names code, not data; a label names whatever comes after it"
+  expect refusal("load r1, [t_end-1]\nout r1\nt: .word 5, 6, 7\nt_end:")
+    == "1: 't_end' names code, not data; a label names whatever comes after it"
+}
+
 test "the idioms for zero read no register" {
   expect encoded("xor r1, r2, r2") == Instruction { action: :compute(:bit_xor, 1) }
   expect encoded("sub r1, r2, r2") == Instruction { action: :compute(:subtract, 1) }
