@@ -154,3 +154,50 @@ test "a generated program runs as its text says" (seed: Int) {
   source = samples.generated(seed).source
   expect behavior(source) == reference.run(source)
 }
+
+test "moving a program's data changes nothing, or is refused if it takes a target" (seed: Int) {
+  source = samples.generated(seed).source
+  expected = reference.run(source)
+  spread = source.replace(": ", ":\n")
+  lines = spread.lines()
+  (declaration, code) = (lines[0], lines[1..])
+  for at in 0..=code.size {
+    moved = "{code[..at].join("\n")}\n{declaration}\n{code[at..].join("\n")}"
+
+    // The labels just above the data now name it.
+    first_label = (code[..at].find_last_where(line => not line.ends_with(":")) else -1) + 1
+    takes_a_target = code[first_label..at].any(label => {
+      code.any(line => line.ends_with(" {label.trim_suffix(":")}"))
+    })
+
+    if takes_a_target {
+      expect refusal(moved).contains("names data, not code")
+    } else {
+      expect behavior(moved) == expected
+    }
+  }
+}
+
+test "a target has to name code and an address data, but a value may name either" {
+  (named, rest) = each(
+    ("code", "x:\nhalt"),
+    ("code", ".word 0\nx:\nhalt"),
+    ("code", ".word 0\nx:"),
+    ("data", "x:\n.word 0"),
+    ("data", "x: y:\n.space 1\nhalt"),
+  )
+  (wanted, uses) = each(
+    ("code", "jmp x|call r1, x|beq r1, 0, x|bgeu r1, 0, x"),
+    ("data", "load r1, [x]|load r1, [x+1]|load r1, [x-1]|load r1, [r2+x]|load r1, [r2-x]"),
+    ("data", "store 0, [x]|store 0, [x+1]|store 0, [x-1]|store 0, [r2+x]|store 0, [r2-x]"),
+    (named, "mov r1, x|add r1, x, x|out x|store x, [r1]|bltu x, x, 0|.word x"),
+  )
+  for line in uses.split('|') {
+    expect refusal("{line}\n{rest}")
+      == if named == wanted {
+        ""
+      } else {
+        "1: 'x' names {named}, not {wanted}; a label names whatever comes after it"
+      }
+  }
+}
