@@ -88,6 +88,10 @@ number, such as `12`, `-1`, `0xff` or `0b101`.
 Code and data have separate memories, addressed by word, of up to 16,777,216 words each. The data
 memory is just what the program declares, and an address outside it is a crash.
 
+A label names whatever comes after it, or the end of the code if nothing does. One that's the target
+of a branch, `jmp` or `call` has to name code, and one in brackets has to name data. Anywhere else, a
+label is just a number, and isn't checked.
+
 ## What's proved
 
 The proofs are about the processor as src/machine.stet and src/alu.stet define it. They cover the

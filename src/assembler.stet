@@ -17,9 +17,13 @@ pub data Error { line_number: Int, message: Text }
 type Mistake { message: Text }
 
 type Statement { line_number: Int, text: Str, mnemonic: Str, operands: List<Str> }
-type Labels { addresses: Map<Text, Word> = Map() }
 
-// What the first pass finds: the statements, and the address of each label.
+// Code and data are numbered separately, so an address in one means nothing in the other.
+type Section = code | data
+type Place { section: Section, address: Word }
+type Labels { places: Map<Text, Place> = Map() }
+
+// What the first pass finds: the statements, and the place of each label.
 type Layout {
   statements: List<Statement> = [],
   labels: Labels = Labels {},
@@ -45,7 +49,7 @@ pub fn assemble(source: Str) -> Assembly {
     }
   }
 
-  layout.place_waiting_labels(layout.code_size)
+  layout.place_waiting_labels(:code, layout.code_size)
   var assembly = Assembly { program: Program { code: [], memory: [] }, origins: [] }
   for at, statement in layout.statements {
     invariant assembly.program.code.size == instruction_count(layout.statements[..at])
@@ -77,10 +81,10 @@ fn Layout.add_line(edit self, line_number: Int, line: Str) {
   operands = if arguments.is_empty() { [] } else { arguments.split(',').map(part => part.trim()) }
   statement = Statement { line_number, text, mnemonic, operands }
   if mnemonic == ".word" or mnemonic == ".space" {
-    @place_waiting_labels(@data_size)
+    @place_waiting_labels(:data, @data_size)
     @data_size += statement.data_size()
   } else {
-    @place_waiting_labels(@code_size)
+    @place_waiting_labels(:code, @code_size)
     @code_size += 1
   }
 
@@ -97,13 +101,16 @@ fn Layout.add_label(edit self, label: Str) {
   from label
 
   if not is_label(label) { fail Mistake { message: "'{label}' can't be a label" } }
-  if @labels.addresses.has(label) { fail Mistake { message: "'{label}' is defined twice" } }
-  @labels.addresses[label] = 0
+  if @labels.places.has(label) { fail Mistake { message: "'{label}' is defined twice" } }
+  @labels.places[label] = Place { section: :code, address: 0 }
   @waiting_labels.push(label)
 }
 
-fn Layout.place_waiting_labels(edit self, address: Int) {
-  for label in @waiting_labels { @labels.addresses[label] = Word(address) }
+fn Layout.place_waiting_labels(edit self, section: Section, address: Int) {
+  for label in @waiting_labels {
+    @labels.places[label] = Place { section, address: Word(address) }
+  }
+
   @waiting_labels.clear()
 }
 
@@ -229,7 +236,7 @@ fn Statement.encode(self, labels: Labels, end: Word) -> Instruction {
     :branch(condition) => Instruction {
       left: labels.operand(@operands[0]),
       right: labels.operand(@operands[1]),
-      action: :branch(condition, labels.constant(@operands[2])),
+      action: :branch(condition, labels.constant(@operands[2], :code)),
     }
     :load => {
       into = register(@operands[0])
@@ -241,10 +248,10 @@ fn Statement.encode(self, labels: Labels, end: Word) -> Instruction {
       (base, offset) = labels.address(@operands[1])
       Instruction { action: :store(offset), left: base, right: value }
     }
-    :jump => Instruction { action: :jump, left: labels.operand(@operands[0]) }
+    :jump => Instruction { action: :jump, left: labels.operand(@operands[0], :code) }
     :call => Instruction {
       action: :call(register(@operands[0])),
-      left: labels.operand(@operands[1]),
+      left: labels.operand(@operands[1], :code),
     }
     :output => Instruction { action: :output, left: labels.operand(@operands[0]) }
     :halt => Instruction { action: :jump, left: :constant(end) }
@@ -282,25 +289,33 @@ fn Labels.address(self, text: Str) -> (Operand, Word) {
     else fail Mistake { message: "expected an address in brackets, not '{text}'" }
 
   if inside.cut('+') is (base, some(offset)) {
-    return (@operand(base.trim()), @constant(offset.trim()))
+    return (@operand(base.trim(), :data), @constant(offset.trim(), :data))
   }
 
   // A minus sign at the start belongs to the base.
   if inside.trim_prefix("-").cut('-') is (_, some(offset)) {
     base = inside[..inside.size - offset.size - 1]
-    return (@operand(base.trim()), 0 -% @constant(offset.trim()))
+    return (@operand(base.trim(), :data), 0 -% @constant(offset.trim(), :data))
   }
 
-  (@operand(inside), 0)
+  (@operand(inside, :data), 0)
 }
 
-fn Labels.operand(self, text: Str) -> Operand {
-  if looks_like_register(text) { :register(register(text)) } else { :constant(@constant(text)) }
+fn Labels.operand(self, text: Str, used_in: Section? = none) -> Operand {
+  if looks_like_register(text) { return :register(register(text)) }
+  :constant(@constant(text, used_in))
 }
 
-fn Labels.constant(self, text: Str) -> Word {
+// `used_in` is the section that the constant is an address in, or none if it's just a value.
+fn Labels.constant(self, text: Str, used_in: Section? = none) -> Word {
   if is_label(text) {
-    return @addresses.get(text) else fail Mistake { message: "'{text}' isn't defined" }
+    place = @places.get(text) else fail Mistake { message: "'{text}' isn't defined" }
+    if used_in is some(wanted) and place.section != wanted {
+      mismatch = "'{text}' names {place.section.name}, not {wanted.name}"
+      fail Mistake { message: "{mismatch}; a label names whatever comes after it" }
+    }
+
+    return place.address
   }
 
   parse_number(text)
