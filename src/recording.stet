@@ -34,13 +34,19 @@ spec fn ran(program: Program, number: Int, cycle: Cycle) -> Bool {
 pub data Unfinished { reason: Reason, pc: Word, cycle: Int }
 pub type Reason = crashed(Crash) | too_long
 
-// Whether the program really gets to this cycle and instruction, and has to be stopped there.
+// Whether the program really gets to this cycle and instruction, and has to be stopped there. A
+// machine that crashes stays where it is, so this has to say that it didn't crash earlier.
 spec fn Unfinished.is_true_of(self, program: Program, max_cycles: Int) -> Bool {
   state = state_before(program, @cycle)
-  state.is_running(program.code) and state.pc == @pc and match @reason {
-    :crashed(crash) => state.event(program.code) == :crash(crash)
-    :too_long => @cycle == max(max_cycles, 0)
-  }
+  (every number in 0..@cycle {
+    state_before(program, number).event(program.code) is not :crash(_)
+  })
+    and state.is_running(program.code)
+    and state.pc == @pc
+    and match @reason {
+      :crashed(crash) => 0 <= @cycle < max_cycles and state.event(program.code) == :crash(crash)
+      :too_long => @cycle == max(max_cycles, 0)
+    }
 }
 
 pub fn record(program: Program, max_cycles: Int) -> Run {
