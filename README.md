@@ -33,8 +33,9 @@ shield, and checks a sample of its verdicts by flipping real bits.
     harmless      100        100             0        0        0
     vulnerable     98         16            67       15        0
 
-*Harmless* is a promise. *Vulnerable* means that a flip might do harm, so a score is an upper bound.
-Both are about this one run, with the data that it had.
+*Harmless* is a promise. *Vulnerable* means that a flip might do harm, so a score is an upper bound,
+and some registers' bounds are looser than others'. Both words are about this one run, with the data
+that it had.
 
 To see when each bit mattered, trace some cycles. Here only 8 bits of r1 reach the output:
 
@@ -58,10 +59,12 @@ To see when each bit mattered, trace some cycles. Here only 8 bits of r1 reach t
 | `--max-cycles N` | Gives up on a longer run | 100,000,000 |
 
 It exits with 1 if the program is malformed, crashes or runs too long, 2 for a bad option or an
-unreadable file, 3 if the report couldn't be written, and 4 if a flip marked harmless did harm.
+unreadable file, 3 if the report couldn't be written, and 4 if a flip marked harmless did harm. It
+exits with 102 if memory runs out, and with 141 if its output is a pipe that closes.
 
-A run takes 12 bytes of memory a cycle. Analyzing 95 million cycles took 2.5 seconds. Each sampled
-flip reruns the rest of the program, so the default samples added 13 seconds, on four cores.
+A run takes 12 bytes of memory a cycle, a trace about 300 for each cycle in it, and a sample about
+130 bytes. Analyzing 95 million cycles took 2.5 seconds. Each sampled flip copies the data and reruns
+the rest of the program, so the default samples added 13 seconds, on four cores.
 
 ## The processor
 
@@ -98,8 +101,8 @@ The proofs are about the processor as src/machine.stet and src/alu.stet define i
 calls that return, so they don't rule out a panic or running out of memory.
 
 - **The recorded run is the real one.** Its cycles and outputs are those that the program gives,
-  from its start until it stops. A program is only said to crash or run too long if it does
-  (`record` in src/recording.stet).
+  from its start until it stops. A program is only said to crash in the cycle in which it does, and
+  to run too long if it reaches the limit without a crash (`record` in src/recording.stet).
 - **Flipping harmless bits never changes the output.** Take any program that runs to its end, and any
   cycle, and flip one or many of the bits that the backward walk marks harmless then. The program
   gives the recorded outputs in the same cycles, doesn't crash, and stops at the same time
