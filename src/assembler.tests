@@ -9,6 +9,11 @@ fn refusal(source: Str) -> Text {
   ""
 }
 
+fn doubt_about(label: Str) -> Text {
+  "'{label}' could mark the end of the data or name code; write '{label}: .space 0' for the end of "
+    + "the data, or put the label on its instruction's line for code"
+}
+
 test "operands are registers, or numbers in three bases" {
   expect encoded("add r1, r15, 0x1F")
     == Instruction { action: :compute(:add, 1), left: :register(15), right: :constant(31) }
@@ -199,5 +204,83 @@ test "a target has to name code and an address data, but a value may name either
       } else {
         "1: 'x' names {named}, not {wanted}; a label names whatever comes after it"
       }
+  }
+}
+
+// The kinds of line that may stand around a label. `words` is none for a line that isn't data.
+table Line            | text: Str        | instructions: Int | words: Int? {
+  blank               | ""               | 0                 | none
+  comment             | "  ; out 1"      | 0                 | none
+  label               | "NAME:"          | 0                 | none
+  instruction         | "out 1"          | 1                 | none
+  labeled_instruction | "NAME: halt"     | 1                 | none
+  word                | ".word 7, 8"     | 0                 | 2
+  labeled_space       | "NAME: .space 3" | 0                 | 3
+  empty_space         | ".space 0"       | 0                 | 0
+}
+
+fn Line.is_data(self) -> Bool { @words is not none }
+fn Line.is_statement(self) -> Bool { @is_data() or @instructions > 0 }
+
+type Lines = List<Line> where it.size <= 5
+type Meaning = code(Int) | data(Int) | in_doubt(Int)
+
+// What README.md says of a label that's on lines[at].
+fn meaning(lines: [Line], at: Int) -> Meaning {
+  above = lines[..at]
+  next = lines[at..].first_where(line => line.is_statement())
+  if next?.is_data() == true { return :data(above.sum(line => line.words else 0)) }
+
+  address = above.sum(line => line.instructions)
+  follows_data = above.last_where(line => line.is_statement())?.is_data() == true
+  if follows_data and not lines[at].is_statement() { :in_doubt(address) } else { :code(address) }
+}
+
+const targets: List<Text> = ["jmp x", "call r1, x", "beq r1, 0, x", "bgeu r1, 0, x"]
+
+const addresses: List<Text> = [
+  "load r1, [x]", "load r1, [x-1]", "load r1, [r2+x]", "store 0, [r2-x]",
+]
+
+const values: List<Text> = [
+  "mov r1, x", "add r1, r1, x", "sub r1, x, x", "out x", "store x, [r1]", "bltu x, r1, 0",
+  "bltu r1, x, x", ".word x, 1", ".word 1, x",
+]
+
+// Returns the address that x stands for in this use, or fails as the assembler should.
+fn Meaning.address_in(self, use: Str) -> Int {
+  hint = "a label names whatever comes after it"
+  match self {
+    :code(_) if addresses.has(use) => fail Mistake { message: "'x' names code, not data; {hint}" }
+    :data(_) if targets.has(use) => fail Mistake { message: "'x' names data, not code; {hint}" }
+    :in_doubt(_) if not targets.has(use) => fail Mistake { message: doubt_about("x") }
+    :code(address) | :data(address) | :in_doubt(address) => address
+  }
+}
+
+// Writes out the lines, with the label x at the start of one, and `use` in place of one's text.
+fn source_of(lines: [Line], label_at: Int, use_at: Int, use: Str) -> Text {
+  var texts = List.filled_by(lines.size, at => lines[at].text.replace("NAME", "l{at}"))
+  texts[use_at] = use
+  texts[label_at] = "x: {texts[label_at]}"
+  texts.join("\n")
+}
+
+test "wherever a label and its use stand, it's the right address or it's refused" (others: Lines) {
+  for use in targets + addresses + values {
+    for use_at in 0..=others.size {
+      var lines = copy others
+      lines.insert(use_at, if use.starts_with(".word") { :word } else { :instruction })
+      for label_at in 0..lines.size {
+        source = source_of(lines, label_at, use_at, use)
+        address = meaning(lines, label_at).address_in(use) catch mistake {
+          expect refusal(source) == "{use_at + 1}: {mistake.message}"
+          continue
+        }
+
+        with_number = source_of(lines, label_at, use_at, use.replace("x", "{address}"))
+        expect assemble(source).program == assemble(with_number).program
+      }
+    }
   }
 }
