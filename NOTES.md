@@ -8,7 +8,6 @@ SPEC.md is a brief, so these were decided here.
 - **Which operand is the mask?** Where both bits of an `and` are 0 (or both bits of an `or` are 1), each hides the other. They can't both be harmless, since one flip may have been copied to both. The mask's bit stays vulnerable. The mask is the constant if there is one, and otherwise the right operand. So the order of two registers can change the choice. With 0x80 in r1 and the mask 0xff in r2, `and r3, r1, r2` needs 8 bits of r1 and 25 of r2, and `and r3, r2, r1` needs all 32 of r1, masked or not, and 1 of r2. Real flips do harm in 8 and 1. Is that close enough? An exact answer would have to track which bits share a source.
 - **What about a program that never stops?** Its recording would fill the memory, so `--max-cycles` ends it with an error. The user can raise that limit.
 - **Should `--samples` and `--trace` have limits?** They have none, so hundreds of millions of samples, or a trace of all of a very long run, can run out of memory partway through the report. The alternative is to refuse them at the start, above a size that the owner names.
-- **Should a label be able to mark the end of code or data?** It names whatever comes after it, so `table_end:` between a table and code is an address in the code. That's refused in brackets, but not as a value, as in `bltu r1, table_end, loop`, which then compares with the wrong number. The alternative is to have programs declare their sections.
 
 ## Rules that must always hold
 1. Flipping a bit at a moment marked harmless never changes the run's output.
@@ -17,6 +16,7 @@ SPEC.md is a brief, so these were decided here.
 4. A value that's overwritten before it's used, and a bit that a mask removes, count as harmless.
 5. The check really flips bits, and tells me if a flip that was marked harmless did harm.
 6. A program that's malformed, crashes or never stops gets an error, and never a report.
+7. A label in doubt, as README.md defines it, is never used as a number or a data address. I get an error, and no report.
 
 ## Other rules
 - A line ends with LF or CR LF. A CR alone doesn't end a line or a comment.

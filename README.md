@@ -93,7 +93,29 @@ memory is just what the program declares, and an address outside it is a crash.
 
 A label names whatever comes after it, or the end of the code if nothing does. One that's the target
 of a branch, `jmp` or `call` has to name code, and one in brackets has to name data. Anywhere else, a
-label is just a number, and isn't checked.
+label is just a number.
+
+To mark the end of a table, put the label on `.space 0`:
+
+    tab:     .word 5, 6, 7
+    tab_end: .space 0
+             mov  r1, tab
+    loop:    load r2, [r1]
+             add  r3, r3, r2
+             add  r1, r1, 1
+             bltu r1, tab_end, loop
+             out  r3
+
+Without the `.space 0`, `tab_end` could end the data or start the code. A label is *in doubt* if its
+line has no instruction or data, the last statement before it is `.word` or `.space`, and the next is
+an instruction, or there's none. Blank lines, comments and other labels aren't statements. Such a
+label may be unused, or be the target of a branch, `jmp` or `call`, where it names code. Using it as
+a value, in brackets or in a `.word` is an error. If you mean the code, put the label on its
+instruction's line.
+
+There's no such check the other way around. A label that stands alone between code and data names
+the data, even if its value is later jumped to through a register. That jump takes the data's address
+for one in the code, with no warning.
 
 ## What's proved
 

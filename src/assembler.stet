@@ -20,14 +20,18 @@ type Statement { line_number: Int, text: Str, mnemonic: Str, operands: List<Str>
 
 // Code and data are numbered separately, so an address in one means nothing in the other.
 type Section = code | data
-type Place { section: Section, address: Word }
+
+// A label is in doubt if it stands alone after data, and no more data comes next. It names code,
+// but may have been meant as the end of that data, so it can only be a target.
+type Place { section: Section, address: Word, is_in_doubt: Bool = false }
 type Labels { places: Map<Text, Place> = Map() }
+type WaitingLabel { name: Str, line_number: Int }
 
 // What the first pass finds: the statements, and the place of each label.
 type Layout {
   statements: List<Statement> = [],
   labels: Labels = Labels {},
-  waiting_labels: List<Str> = [],
+  waiting_labels: List<WaitingLabel> = [],
   code_size: Int = 0,
   data_size: Int = 0,
 }
@@ -49,7 +53,7 @@ pub fn assemble(source: Str) -> Assembly {
     }
   }
 
-  layout.place_waiting_labels(:code, layout.code_size)
+  layout.place_waiting_labels(:code, layout.code_size, statement_line: none)
   var assembly = Assembly { program: Program { code: [], memory: [] }, origins: [] }
   for at, statement in layout.statements {
     invariant assembly.program.code.size == instruction_count(layout.statements[..at])
@@ -72,7 +76,7 @@ fn Layout.add_line(edit self, line_number: Int, line: Str) {
 
   var text = line.cut(';').0.trim()
   while text.cut(':') is (label, some(rest)) {
-    @add_label(label.trim())
+    @add_label(line_number, label.trim())
     text = rest.trim()
   }
 
@@ -80,11 +84,11 @@ fn Layout.add_line(edit self, line_number: Int, line: Str) {
   arguments = text[mnemonic.size..].trim()
   operands = if arguments.is_empty() { [] } else { arguments.split(',').map(part => part.trim()) }
   statement = Statement { line_number, text, mnemonic, operands }
-  if mnemonic == ".word" or mnemonic == ".space" {
-    @place_waiting_labels(:data, @data_size)
+  if statement.is_data() {
+    @place_waiting_labels(:data, @data_size, line_number)
     @data_size += statement.data_size()
   } else {
-    @place_waiting_labels(:code, @code_size)
+    @place_waiting_labels(:code, @code_size, line_number)
     @code_size += 1
   }
 
@@ -97,22 +101,28 @@ fn Layout.add_line(edit self, line_number: Int, line: Str) {
 
 // A label names whatever comes next, so its address has to wait until that's known to be code or
 // data.
-fn Layout.add_label(edit self, label: Str) {
+fn Layout.add_label(edit self, line_number: Int, label: Str) {
   from label
 
   if not is_label(label) { fail Mistake { message: "'{label}' can't be a label" } }
   if @labels.places.has(label) { fail Mistake { message: "'{label}' is defined twice" } }
   @labels.places[label] = Place { section: :code, address: 0 }
-  @waiting_labels.push(label)
+  @waiting_labels.push(WaitingLabel { name: label, line_number })
 }
 
-fn Layout.place_waiting_labels(edit self, section: Section, address: Int) {
+// `statement_line` is the line of the statement that's about to be added, or none at the file's
+// end.
+fn Layout.place_waiting_labels(edit self, section: Section, address: Int, statement_line: Int?) {
   for label in @waiting_labels {
-    @labels.places[label] = Place { section, address: Word(address) }
+    ends_data = section is :code and @statements.last() is some(last) and last.is_data()
+    is_in_doubt = ends_data and label.line_number != statement_line
+    @labels.places[label.name] = Place { section, address: Word(address), is_in_doubt }
   }
 
   @waiting_labels.clear()
 }
+
+fn Statement.is_data(self) -> Bool { @mnemonic == ".word" or @mnemonic == ".space" }
 
 fn Statement.data_size(self) -> Int {
   if @mnemonic == ".word" {
@@ -310,6 +320,14 @@ fn Labels.operand(self, text: Str, used_in: Section? = none) -> Operand {
 fn Labels.constant(self, text: Str, used_in: Section? = none) -> Word {
   if is_label(text) {
     place = @places.get(text) else fail Mistake { message: "'{text}' isn't defined" }
+    if place.is_in_doubt and used_in != :code {
+      fail Mistake {
+        message: "'{text}' could mark the end of the data or name code; "
+          + "write '{text}: .space 0' for the end of the data, "
+          + "or put the label on its instruction's line for code",
+      }
+    }
+
     if used_in is some(wanted) and place.section != wanted {
       mismatch = "'{text}' names {place.section.name}, not {wanted.name}"
       fail Mistake { message: "{mismatch}; a label names whatever comes after it" }

@@ -63,11 +63,21 @@ test "a label at the end of the code that names the data after it isn't a branch
     == "3: 'done' names data, not code; a label names whatever comes after it"
 }
 
-test "a label at the end of the data that names the code after it isn't an address" {
+test "a label that stands alone at the end of the data isn't an address" {
   expect refusal("t: .word 5, 6, 7\nt_end:\nload r1, [t_end-1]\nout r1")
-    == "3: 't_end' names code, not data; a label names whatever comes after it"
+    == "3: {doubt_about("t_end")}"
   expect refusal("load r1, [t_end-1]\nout r1\nt: .word 5, 6, 7\nt_end:")
-    == "1: 't_end' names code, not data; a label names whatever comes after it"
+    == "1: {doubt_about("t_end")}"
+}
+
+test "being a target doesn't make a label in doubt a number" {
+  expect refusal(".word 1\nx:\nbltu r1, x, x") == "3: {doubt_about("x")}"
+  expect refusal(".word 1\nx:\njmp x\nout x") == "4: {doubt_about("x")}"
+}
+
+test "a label that stands alone between code and data names the data, even for a later jump" {
+  source = ".word 7, 8\nmov r1, done\njmp r1\nout 111\nhalt\ndone:\n.word 1"
+  expect behavior(source).outputs == [111]
 }
 
 test "the idioms for zero read no register" {
@@ -185,9 +195,9 @@ test "moving a program's data changes nothing, or is refused if it takes a targe
 
 test "a target has to name code and an address data, but a value may name either" {
   (named, rest) = each(
-    ("code", "x:\nhalt"),
-    ("code", ".word 0\nx:\nhalt"),
-    ("code", ".word 0\nx:"),
+    ("code", "halt\nx:\nhalt"),
+    ("code", ".word 0\nx: halt"),
+    ("code", ".word 0\nhalt\nx:"),
     ("data", "x:\n.word 0"),
     ("data", "x: y:\n.space 1\nhalt"),
   )
@@ -244,7 +254,7 @@ const addresses: List<Text> = [
 
 const values: List<Text> = [
   "mov r1, x", "add r1, r1, x", "sub r1, x, x", "out x", "store x, [r1]", "bltu x, r1, 0",
-  "bltu r1, x, x", ".word x, 1", ".word 1, x",
+  "bltu r1, x, 0", ".word x, 1", ".word 1, x",
 ]
 
 // Returns the address that x stands for in this use, or fails as the assembler should.
