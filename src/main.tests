@@ -232,6 +232,18 @@ test "a label in doubt may be unused or a target, and one before data names it" 
   })
 }
 
+test "a CR alone ends a comment and its line" with scenarios {
+  with_tool(() => {
+    lines = report_lines("- --samples 0 --trace 2", "mov r1, 1 ; one\rout r1\r")
+    expect lines[0] == "The run took 2 cycles and gave 1 output: 1"
+    expect lines.has("0 1 mov r1, 1")
+    expect lines.has("1 2 out r1 r1=ffffffff")
+    expect lines.has("Protect r1. That covers 32 of 32 vulnerable bit-cycles (100.0%).")
+    expect run_command("-", input: "out 1 ; first\rout 2\r\nout 3\n\rbad\r")
+      == refused(1, "-:5: 'bad' isn't an instruction")
+  })
+}
+
 test "a missing file or a bad option is refused" with scenarios {
   with_tool(() => {
     expect run_command("x") == refused(2, "\"x\": no such file or folder")
