@@ -244,6 +244,40 @@ test "a CR alone ends a comment and its line" with scenarios {
   })
 }
 
+table Ending | text: Str {
+  lf         | "\n"
+  cr_lf      | "\r\n"
+  cr         | "\r"
+}
+
+table Line    | text: Str {
+  blank       | ""
+  comment     | "; out 2"
+  label       | "x:"
+  instruction | "add r1, r1, 1"
+  commented   | "out r1 ; a comment"
+  word        | ".word 7 "
+  crash       | "load r2, [9]"
+  mistake     | "fly"
+}
+
+type Lines = List<(Line, Ending)> where it.size <= 8
+
+test "the kind of line ending never changes the report or an error" (lines: Lines) with scenarios {
+  var mixed = ""
+  for (line, ending) in lines {
+    // A CR and then an LF are one ending, so an empty line between them needs a space.
+    text = if line is :blank and ending is :lf and mixed.ends_with("\r") { " " } else { line.text }
+    mixed.add("{text}{ending.text}")
+  }
+
+  plain = lines.map(((line, _)) => line.text).join("\n")
+  with_tool(() => {
+    command = "- --trace 9 --samples 2"
+    expect run_command(command, input: mixed) == run_command(command, input: plain)
+  })
+}
+
 test "a missing file or a bad option is refused" with scenarios {
   with_tool(() => {
     expect run_command("x") == refused(2, "\"x\": no such file or folder")
