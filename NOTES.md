@@ -17,9 +17,9 @@ SPEC.md is a brief, so these were decided here.
 5. The check really flips bits, and tells me if a flip that was marked harmless did harm.
 6. A program that's malformed, crashes or never stops gets an error, and never a report.
 7. A label in doubt, as README.md defines it, is never used as a number or a data address. I get an error, and no report.
+8. The kind of line ending never changes the report, or the line that an error gives.
 
 ## Other rules
-- A line ends with LF or CR LF. A CR alone doesn't end a line or a comment.
 - A moment is just before a cycle runs, and cycles are numbered from 0. A value is vulnerable in the cycle that reads it, and not in the one that writes it.
 - Every bit of an address or a jump's target is vulnerable, even if what's loaded is never used.
 - A comparison of equal values needs all of their bits. Otherwise `beq` and `bne` need only the highest bit that differs, and the other branches need that bit and those above it.

@@ -86,7 +86,9 @@ number, such as `12`, `-1`, `0xff` or `0b101`.
 | `halt` | Stop, as running past the last instruction does too |
 | `.word 1, 2, 3`, `.space 100` | Declare data: these words, or this many zeros |
 | `name:` | Label the next instruction or data |
-| `; text` | Comment |
+| `; text` | Comment, to the end of the line |
+
+A line ends with LF, CR LF or a CR alone, in any mixture. CR LF is one ending.
 
 Code and data have separate memories, addressed by word, of up to 16,777,216 words each. The data
 memory is just what the program declares, and an address outside it is a crash.

@@ -45,7 +45,7 @@ pub fn assemble(source: Str) -> Assembly {
   }
 
   var layout = Layout {}
-  for index, line in source.lines() {
+  for index, line in split_lines(source) {
     invariant layout.code_size == instruction_count(layout.statements)
 
     layout.add_line(index + 1, line) catch mistake {
@@ -65,6 +65,16 @@ pub fn assemble(source: Str) -> Assembly {
   }
 
   assembly
+}
+
+// `lines` takes away each LF and CR LF, so any CR that's left is a line ending of its own.
+fn split_lines(source: Str) -> List<Str> {
+  var lines = List<Str>()
+  for stretch in source.lines() {
+    for line in stretch.split('\r') { lines.push(line) }
+  }
+
+  lines
 }
 
 spec fn instruction_count(statements: [Statement]) -> Int {

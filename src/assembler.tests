@@ -105,6 +105,11 @@ test "each mistake is reported with its line" {
     == "2: code and data can each have at most 16,777,216 words"
 }
 
+test "only a CR and the LF just after it are one ending" {
+  (endings, line_number) = each(("\r\n", 2), ("\n\r", 3), ("\r\r", 3), ("\r\r\n", 3), ("\r\n\n", 3))
+  expect refusal("halt{endings}fly") == "{line_number}: 'fly' isn't an instruction"
+}
+
 test "damaged text is assembled or refused, without a panic" (position: u8, patch: Text) {
   source = "t: .word 1, -2\n.space 3\nl: load r1, [r2+t] ; c\nblt r1, 0x10, l\ncall r3, l\nhalt"
   at = Int(position) % source.size
@@ -167,6 +172,11 @@ test "loads and stores reach the address that README.md says, however it's writt
 
 test "a generated program runs as its text says" (seed: Int) {
   source = samples.generated(seed).source
+  expect behavior(source) == reference.run(source)
+}
+
+test "a generated program runs as its text says, if its lines end with CR or CR LF" (seed: Int) {
+  source = samples.generated(seed).source.replace("\n", each("\r", "\r\n"))
   expect behavior(source) == reference.run(source)
 }
 

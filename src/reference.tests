@@ -29,7 +29,7 @@ pub fn run(source: Str) -> Behavior {
 
 fn load(source: Str) -> Processor {
   var processor = Processor {}
-  for line in source.lines() {
+  for line in source.split_in(ascii_set("\r\n")) {
     var words = List<Text>()
     for word in line.replace(",", " ").words() {
       if word.strip_suffix(":") is some(label) {
