@@ -286,6 +286,15 @@ test "a missing file or a bad option is refused" with scenarios {
   })
 }
 
+test "more than 1,000,000 samples are refused before the program runs" with scenarios {
+  with_tool(() => {
+    count = each("1000001", "99999999999", "99999999999999999999999")
+    source = each("", "out 1\n", "jmp 9")
+    expect run_command("- --samples {count}", input: source)
+      == refused(2, "--samples: can't be negative or more than 1,000,000 (see --help)")
+  })
+}
+
 test "a reader that goes away ends the tool with 141" with scenarios {
   with_tool(() => {
     process = start_command("nibble")
