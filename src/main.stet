@@ -154,6 +154,9 @@ fn report_failure(failure: Failure) -> u8 {
 }
 
 fn main() -> u8 {
+  // The program isn't even read unless the number of samples is within README.md's limit.
+  claim before examine(options) { 0 <= options.samples <= 1_000_000 }
+
   claim if examine failed { result != 0 }
   claim if examine failed Failure.bad_program(_) { result == 1 }
   claim if examine failed Failure.refuted(_) { result == 4 }
