@@ -7,7 +7,7 @@ SPEC.md is a brief, so these were decided here.
 - **Does "vulnerable" mean that a flip will change the output?** No, only that it might. "Harmless" is the promise, so doubt counts as vulnerable. That can change which registers are chosen: `and r3, r1, 255` needs 8 bits of r1, but `rem r3, r1, 256` is taken to need all 32. Should scores be tighter?
 - **Which operand is the mask?** Where both bits of an `and` are 0 (or both bits of an `or` are 1), each hides the other. They can't both be harmless, since one flip may have been copied to both. The mask's bit stays vulnerable. The mask is the constant if there is one, and otherwise the right operand. So the order of two registers can change the choice. With 0x80 in r1 and the mask 0xff in r2, `and r3, r1, r2` needs 8 bits of r1 and 25 of r2, and `and r3, r2, r1` needs all 32 of r1, masked or not, and 1 of r2. Real flips do harm in 8 and 1. Is that close enough? An exact answer would have to track which bits share a source.
 - **What about a program that never stops?** Its recording would fill the memory, so `--max-cycles` ends it with an error. The user can raise that limit.
-- **Should `--samples` and `--trace` have limits?** They have none, so hundreds of millions of samples, or a trace of all of a very long run, can run out of memory partway through the report. The alternative is to refuse them at the start, above a size that the owner names.
+- **Should `--trace` have a limit?** It has none, so a trace of all of a very long run can run out of memory partway through the report.
 
 ## Rules that must always hold
 1. Flipping a bit at a moment marked harmless never changes the run's output.

@@ -51,7 +51,7 @@ To see when each bit mattered, trace some cycles. Here only 8 bits of r1 reach t
 | Option | What it does | Default |
 |-|-|-|
 | `-p N`, `--protect N` | Shields at most N registers | 4 |
-| `--samples N` | Flips a harmless bit and a vulnerable one at each of N random moments | 100 |
+| `--samples N` | Flips a harmless bit and a vulnerable one at each of N random moments. N is at most 1,000,000 | 100 |
 | `--seed N` | Draws other samples | 1 |
 | `--bits` | Lists the vulnerable and harmless cycles of all 512 bits | |
 | `--trace N`, `--from C` | Lists the vulnerable bits in N cycles, starting at cycle C | from 0 |

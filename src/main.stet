@@ -12,13 +12,16 @@ import ./recording { Run }
 import ./report
 import ./shielding
 
+const max_samples = 1_000_000
+
 type Count = Int where it >= 0, "can't be negative"
+type SampleCount = Int where 0 <= it <= max_samples
 
 // Finds how long each register bit of a program was vulnerable, and which registers to protect.
 data Options {
   program: cli.FileOrDash,
   protect: Count = 4,  // how many registers can be shielded
-  samples: Count = 100,  // at how many moments to flip a harmless bit and a vulnerable one
+  samples: SampleCount = 100,  // at how many moments to flip a harmless bit and a vulnerable one
   seed: Int = 1,  // another seed draws other samples
   bits: Bool,  // list the time of each bit
   trace: Count = 0,  // list the vulnerable bits in this many cycles
@@ -153,6 +156,13 @@ fn report_failure(failure: Failure) -> u8 {
   }
 }
 
+// cli's own message doesn't give the limit on samples if the number is too long for an Int.
+fn with_sample_limit(take error: cli.Error) -> cli.Error {
+  if error.reason is not :invalid or "{error.name}" != "--samples" { return error }
+  limit = system.unquoted_line(max_samples.with_commas())
+  cli.invalid("mattered", "--samples: can't be negative or more than {limit}")
+}
+
 fn main() -> u8 {
   // The program isn't even read unless the number of samples is within README.md's limit.
   claim before examine(options) { 0 <= options.samples <= 1_000_000 }
@@ -161,7 +171,10 @@ fn main() -> u8 {
   claim if examine failed Failure.bad_program(_) { result == 1 }
   claim if examine failed Failure.refuted(_) { result == 4 }
 
-  options = cli.read<Options>("mattered") catch error { return cli.report(error) }
+  options = cli.read<Options>("mattered") catch error {
+    return cli.report(with_sample_limit(error))
+  }
+
   examine(options) catch failure { return report_failure(failure) }
   0
 }

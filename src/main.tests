@@ -286,12 +286,29 @@ test "a missing file or a bad option is refused" with scenarios {
   })
 }
 
-test "more than 1,000,000 samples are refused before the program runs" with scenarios {
+test "a number of samples outside 0 to 1,000,000 is refused before the program runs"
+    with scenarios {
   with_tool(() => {
-    count = each("1000001", "99999999999", "99999999999999999999999")
+    count = each("-1", "1000001", "99999999999", "99999999999999999999999")
     source = each("", "out 1\n", "jmp 9")
     expect run_command("- --samples {count}", input: source)
       == refused(2, "--samples: can't be negative or more than 1,000,000 (see --help)")
+  })
+}
+
+test "up to 1,000,000 samples are allowed, as the help says" with scenarios {
+  with_tool(() => {
+    expect run_command("- --samples 1000000", input: "").exit_code == 0
+    expect report_lines("--help")
+      .any(line => line.starts_with("--samples N ") and line.contains("(0 to 1000000)"))
+  })
+}
+
+test "other bad options aren't blamed on the limit on samples" with scenarios {
+  with_tool(() => {
+    expect run_command("nibble --samples many")
+      == refused(2, "--samples has to be an integer (see --help)")
+    expect run_command("nibble --trace -1") == refused(2, "--trace: can't be negative (see --help)")
   })
 }
 

@@ -34,3 +34,8 @@ expect_text err 'still running after 100,000,000 cycles'
 awk 'BEGIN { for (i = 0; i < 500000; i++) print "l" i ": add r1, r1, 1"; print "out r1" }' > wide.asm
 "$PROGRAM" wide.asm > out
 expect_text out '1 output: 500000'
+
+# The most samples that are allowed. Each moment has a harmless bit and a vulnerable one.
+printf 'and r2, r1, 0x0f\nout r2\n' > short.asm
+"$PROGRAM" short.asm --samples 1000000 > out
+expect_text out 'each of 2,000,000 reruns'
