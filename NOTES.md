@@ -1,13 +1,7 @@
 # Notes
 
 ## Open questions
-SPEC.md is a brief, so these were decided here.
-- **Which processor?** It has 16 registers of 32 bits, and each instruction takes one cycle. Only registers are hit by radiation, but a flipped bit is followed through memory.
-- **What is a register's score?** Its vulnerable bit-cycles. Every register costs the same to shield.
-- **Does "vulnerable" mean that a flip will change the output?** No, only that it might. "Harmless" is the promise, so doubt counts as vulnerable. That can change which registers are chosen: `and r3, r1, 255` needs 8 bits of r1, but `rem r3, r1, 256` is taken to need all 32. Should scores be tighter?
-- **Which operand is the mask?** Where both bits of an `and` are 0 (or both bits of an `or` are 1), each hides the other. They can't both be harmless, since one flip may have been copied to both. The mask's bit stays vulnerable. The mask is the constant if there is one, and otherwise the right operand. So the order of two registers can change the choice. With 0x80 in r1 and the mask 0xff in r2, `and r3, r1, r2` needs 8 bits of r1 and 25 of r2, and `and r3, r2, r1` needs all 32 of r1, masked or not, and 1 of r2. Real flips do harm in 8 and 1. Is that close enough? An exact answer would have to track which bits share a source.
-- **What about a program that never stops?** Its recording would fill the memory, so `--max-cycles` ends it with an error. The user can raise that limit.
-- **Should `--trace` have a limit?** It has none, so a trace of all of a very long run can run out of memory partway through the report.
+None.
 
 ## Rules that must always hold
 1. Flipping a bit at a moment marked harmless never changes the run's output.
@@ -20,6 +14,12 @@ SPEC.md is a brief, so these were decided here.
 8. The kind of line ending never changes the report, or the line that an error gives.
 
 ## Other rules
+- Only registers are hit by radiation, but a flipped bit is followed through memory.
+- A register's score is its vulnerable bit-cycles. Every register costs the same to shield.
+- "Vulnerable" is an upper bound, and doubt counts as vulnerable, even if that changes which registers are chosen. `and r3, r1, 255` needs 8 bits of r1, but `rem r3, r1, 256` is taken to need all 32.
+- The mask of an `and` or an `or` is the constant if there is one, and otherwise the right operand. Where both bits of an `and` are 0 (or both bits of an `or` are 1), the mask's bit stays vulnerable, since one flip may have been copied to both. So the order of two registers can change the choice. With 0x80 in r1 and 0xff in r2, `and r3, r1, r2` needs 8 bits of r1 and 25 of r2, and `and r3, r2, r1` needs all 32 of r1 and 1 of r2.
+- A program that never stops is ended with an error by `--max-cycles`, which the user can raise.
+- `--trace` has no limit, so a trace of all of a very long run can run out of memory partway through the report.
 - A moment is just before a cycle runs, and cycles are numbered from 0. A value is vulnerable in the cycle that reads it, and not in the one that writes it.
 - Every bit of an address or a jump's target is vulnerable, even if what's loaded is never used.
 - A comparison of equal values needs all of their bits. Otherwise `beq` and `bne` need only the highest bit that differs, and the other branches need that bit and those above it.
