@@ -153,6 +153,9 @@ calls that return, so they don't rule out a panic or running out of memory.
   harm apart, are only tested.
 - **A bad program gets no report.** Nothing of the report is printed until the program has been
   assembled and has run to its end. If either fails, the command exits with 1.
+- **Too many samples get no report.** The command never starts on a program with more than
+  1,000,000 samples to draw (`main` in src/main.stet). That it allows up to that many, and its error
+  for more, are only tested.
 - **The assembler's rewrites keep an instruction's meaning,** whatever the registers hold. `mov`
   copies, `halt` jumps to where the program stops, and an operation gives the same result when it's
   rewritten, as `xor r1, r1, r1` and `and r1, 0xff, r2` are (src/assembler.stet). Reading the text
@@ -164,6 +167,10 @@ calls that return, so they don't rule out a panic or running out of memory.
   stands for, what it computes, and how operands, labels and data are read. They're compared with a
   plain processor that runs the text and shares no code with them (src/reference.tests), on edge
   values and generated programs.
+- That a label in doubt is never used as a number or a data address. Each kind of use is tried with
+  the label on every line of generated programs, against a plain reading of the rule.
+- That the kind of line ending never changes the report, or the line that an error gives. Generated
+  mixtures of endings are compared with the same lines joined by LF.
 - Which programs are malformed, the wording of errors, and exit codes 2 and 3.
 - That the assembler moves a constant mask to the right, and that `xor r1, r1, r1` reads nothing.
 - That the walk finds more bits harmless than is proved above, as in sums, shifts, comparisons and
