@@ -95,7 +95,7 @@ memory is just what the program declares, and an address outside it is a crash.
 
 A label names whatever comes after it, or the end of the code if nothing does. One that's the target
 of a branch, `jmp` or `call` has to name code, and one in brackets has to name data. Anywhere else, a
-label is just a number.
+label is just a number, unless it's in doubt, as below.
 
 To mark the end of a table, put the label on `.space 0`:
 
