@@ -1,7 +1,8 @@
 # Notes
 
 ## Open questions
-None.
+- Should a mission's programs have to stay inside its folder? I took "relative to the mission file's folder" to allow `../lib/crc.asm`, links and absolute paths. So a mission can name any file that its user can read, and an error may quote a line of that file.
+- With `--outputs`, may a mission hold the outputs of all its runs in memory? I let it, since each run is emulated once, and nothing may be printed until the last one has succeeded. So a mission with many millions of outputs to list needs more than the memory of one run.
 
 ## Rules that must always hold
 1. Flipping a bit at a moment marked harmless never changes the run's output.
@@ -12,6 +13,9 @@ None.
 6. A program that's malformed, crashes or never stops gets an error, and never a report.
 7. A label in doubt, as README.md defines it, is never used as a number or a data address. I get an error, and no report.
 8. The kind of line ending never changes the report, or the line that an error gives.
+9. Each bit's vulnerable and harmless times in a mission are exactly the sums of each line's count times what its program gives alone, with those settings written into its source.
+10. Every rule above holds for a mission too. One that breaks its own rules gets an error, and never a report.
+11. Without `--mission`, nothing about missions changes a report.
 
 ## Other rules
 - Only registers are hit by radiation, but a flipped bit is followed through memory.
@@ -29,3 +33,9 @@ None.
 - Samples come only from registers that the program names. A moment with no bit of one kind gives no flip of that kind.
 - A rerun has overrun if it's still running after twice the run's length plus 1,000 cycles, counted from the start of the run. It's counted under the first thing that goes wrong.
 - The same program and options always give the same report. Percentages round down.
+- A mission's fields are all read before any of its programs is, so a field that's badly written is reported first. After that, the first line that fails decides the error and the exit code.
+- A mission "of one run", for `--trace`, has one line with a run, whatever its count. A mission with none exits with 1, even with `--trace`.
+- In a mission, a program's own error names its file as the mission wrote it. A program called `-` is a file, and not standard input.
+- A field with `=` in it, after the file, is a setting, so `x2=5` sets the label `x2`. A setting's values can't be labels.
+- A label that stands alone before a `.word` or `.space` makes it a labeled one, and a `.space 0` counts like any other. Code between two pieces of data doesn't end a setting's room.
+- If harmless flips do harm in several of a mission's lines, the error names the first, after the whole report. A line that fails in another way comes before that, since there's then no report.
