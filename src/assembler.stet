@@ -68,7 +68,7 @@ pub fn assemble(source: Str) -> Assembly {
 }
 
 // `lines` takes away each LF and CR LF, so any CR that's left is a line ending of its own.
-fn split_lines(source: Str) -> List<Str> {
+pub fn split_lines(source: Str) -> List<Str> {
   var lines = List<Str>()
   for stretch in source.lines() {
     for line in stretch.split('\r') { lines.push(line) }
@@ -77,6 +77,8 @@ fn split_lines(source: Str) -> List<Str> {
   lines
 }
 
+pub fn without_comment(line: Str) -> Str { line.cut(';').0.trim() }
+
 spec fn instruction_count(statements: [Statement]) -> Int {
   statements.count(each => each.mnemonic != ".word" and each.mnemonic != ".space")
 }
@@ -84,7 +86,7 @@ spec fn instruction_count(statements: [Statement]) -> Int {
 fn Layout.add_line(edit self, line_number: Int, line: Str) {
   from line
 
-  var text = line.cut(';').0.trim()
+  var text = without_comment(line)
   while text.cut(':') is (label, some(rest)) {
     @add_label(line_number, label.trim())
     text = rest.trim()
