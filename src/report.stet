@@ -133,10 +133,10 @@ pub fn refutation(trial: Trial) -> Text {
     + "before cycle {trial.flip.cycle}, but a flip there did harm ({trial.outcome.heading})"
 }
 
-// It rounds down, so that 100% means all.
+// It rounds down, so that 100% means all. A thousand times a mission's score may not fit in an Int.
 fn percent(part: Int, whole: Int) -> Text {
   if whole == 0 { return "-" }
-  tenths = 1000 * part / whole
+  tenths = 1000 * i128(part) / whole
   "{tenths / 10}.{tenths % 10}%"
 }
 

@@ -36,3 +36,10 @@ test "each trial is counted under its own verdict and outcome" {
       + "harmless       10          1             2        3        4\n"
       + "vulnerable     26          5             6        7        8\n"
 }
+
+test "a share is exact for the largest scores that a mission can have" {
+  all = 512_000_000_000_000_000
+  expect percent(all, all) == "100.0%"
+  expect percent(all - 1, all) == "99.9%"
+  expect percent(all / 1000 - 1, all) == "0.0%"
+}
