@@ -11,6 +11,7 @@ import ./machine { Program }
 import ./recording { Run }
 import ./report
 import ./shielding
+import ./tally { Tally }
 
 const max_samples = 1_000_000
 
@@ -130,7 +131,7 @@ fn check_flips(program: Program, run: Run, flips: [Flip]) {
   claim if print never failed and not all_pass { fails Failure.refuted(_) }
 
   trials = injection.try_all(program, run, flips)
-  print(report.trial_table(trials))
+  print(report.trial_table(Tally(trials)))
   confirm(trials)
 }
 

@@ -6,6 +6,7 @@ import ./exposure { Exposure }
 import ./injection { Outcome, Trial }
 import ./liveness { Masks }
 import ./recording { Reason, Run }
+import ./tally { Tally }
 
 const previewed_outputs = 8
 
@@ -110,21 +111,18 @@ pub fn shield_summary(scores: [Int], shielded: [Int]) -> Text {
     + "vulnerable bit-cycles ({percent(covered, total)}).\n"
 }
 
-pub fn trial_table(trials: [Trial]) -> Text {
-  if trials.is_empty() { return "\nNo bits were flipped to check this.\n" }
+pub fn trial_table(flips: Tally) -> Text {
+  if flips.total() == 0 { return "\nNo bits were flipped to check this.\n" }
   var rows: List<List<Text>> = [["marked", "flips"]]
   for outcome in Outcome.all { rows[0].push(outcome.heading) }
   for (name, is_vulnerable) in [("harmless", false), ("vulnerable", true)] {
-    marked = trials.filter(trial => trial.flip.is_vulnerable == is_vulnerable)
-    var row: List<Text> = [name, marked.size.with_commas()]
-    for outcome in Outcome.all {
-      row.push(marked.count(trial => trial.outcome == outcome).with_commas())
-    }
-
+    counts = Outcome.all.map(outcome => flips.count(is_vulnerable, outcome))
+    var row: List<Text> = [name, counts.sum().with_commas()]
+    for count in counts { row.push(count.with_commas()) }
     rows.push(row)
   }
 
-  "\nChecked by flipping one bit in each of {trials.size.with_noun("rerun", "reruns")}:\n\n"
+  "\nChecked by flipping one bit in each of {flips.total().with_noun("rerun", "reruns")}:\n\n"
     + unicode.format_table(rows, [:left, :right, :right, :right, :right, :right])
 }
 

@@ -30,7 +30,7 @@ test "each trial is counted under its own verdict and outcome" {
     }
   }
 
-  expect trial_table(trials)
+  expect trial_table(Tally(trials))
     == "\nChecked by flipping one bit in each of 36 reruns:\n\n"
       + "marked      flips  unchanged  wrong output  crashed  overran\n"
       + "harmless       10          1             2        3        4\n"
