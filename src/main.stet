@@ -1,17 +1,23 @@
 // mattered [OPTIONS] PROGRAM
+// mattered [OPTIONS] --mission MISSION
 //
-// Runs a program, and reports how long each register bit was vulnerable to a flip.
+// Runs a program, or each one in a mission, and reports how long each register bit was vulnerable
+// to a flip.
 import cli
 import io
 import system
-import ./assembler
+import ./assembler { Assembly }
 import ./exposure
 import ./injection { Flip, Trial }
 import ./machine { Program }
+import ./mission { Entry }
 import ./recording { Run }
 import ./report
 import ./shielding
 import ./tally { Tally }
+import ./totals { Totals }
+
+part mission_command
 
 const max_samples = 1_000_000
 
@@ -21,6 +27,7 @@ type SampleCount = Int where 0 <= it <= max_samples
 // Finds how long each register bit of a program was vulnerable, and which registers to protect.
 data Options {
   program: cli.FileOrDash,
+  mission: Bool,  // the file is a mission, with a run on each line: PROGRAM [xN] [LABEL=1,2]...
   protect: Count = 4,  // how many registers can be shielded
   samples: SampleCount = 100,  // at how many moments to flip a harmless bit and a vulnerable one
   seed: Int = 1,  // another seed draws other samples
@@ -34,13 +41,16 @@ data Options {
 Options is cli.Cli { program as "PROGRAM", protect as "-p --protect" }
 
 // The ways that the command can fail. Each one holds the message for the user.
-type Failure = bad_program(Text) | read_failed(Text) | write_failed(Text) | refuted(Text)
+type Failure =
+  | bad_program(Text)
+  | bad_mission(Text)
+  | read_failed(Text)
+  | write_failed(Text)
+  | refuted(Text)
 
-fn read_source(file: cli.FileOrDash) -> Text {
-  bytes = io.reader_or_stdin(file.path()).read_all() catch error {
-    fail Failure.read_failed("{error}")
-  }
-
+// Reads standard input if there's no path.
+fn read_source(path: Path?) -> Text {
+  bytes = io.reader_or_stdin(path).read_all() catch error { fail Failure.read_failed("{error}") }
   bytes.utf8_lossy().trim_prefix("\u{feff}")
 }
 
@@ -50,8 +60,22 @@ fn print(text: Str) {
   }
 }
 
-fn bad_program(options: Options, line_number: Int, message: Str) -> Failure {
-  :bad_program("{options.program.text()}:{line_number}: {message}")
+// `name` is what an error calls the program.
+fn bad_program(name: Str, line_number: Int, message: Str) -> Failure {
+  :bad_program("{name}:{line_number}: {message}")
+}
+
+fn assemble(name: Str, source: Str) -> Assembly {
+  assembler.assemble(source) catch assembler.Error(error) {
+    fail bad_program(name, error.line_number, error.message)
+  }
+}
+
+fn run_to_end(name: Str, assembly: Assembly, max_cycles: Int) -> Run {
+  recording.record(assembly.program, max_cycles) catch stop {
+    message = report.why_unfinished(stop.reason, stop.cycle)
+    fail bad_program(name, assembly.origins[stop.pc].line_number, message)
+  }
 }
 
 fn examine(options: Options) {
@@ -95,15 +119,8 @@ fn examine(options: Options) {
 
   claim if check_flips failed Failure.refuted(_) { fails Failure.refuted(_) }
 
-  assembly = assembler.assemble(read_source(options.program)) catch assembler.Error(error) {
-    fail bad_program(options, error.line_number, error.message)
-  }
-
-  run = recording.record(assembly.program, options.max_cycles) catch stop {
-    message = report.why_unfinished(stop.reason, stop.cycle)
-    fail bad_program(options, assembly.origins[stop.pc].line_number, message)
-  }
-
+  assembly = assemble(options.program.text(), read_source(options.program.path()))
+  run = run_to_end(options.program.text(), assembly, options.max_cycles)
   exposures = exposure.measure(assembly.program, run)
   scores = exposures.map(register => register.score())
   shielded = shielding.choose(scores, options.protect)
@@ -150,7 +167,7 @@ fn report_error(exit_code: u8, message: Str) -> u8 {
 
 fn report_failure(failure: Failure) -> u8 {
   match failure {
-    :bad_program(message) => report_error(1, message)
+    :bad_program(message) | :bad_mission(message) => report_error(1, message)
     :read_failed(message) => report_error(2, message)
     :write_failed(message) => report_error(3, message)
     :refuted(message) => report_error(4, message)
@@ -176,6 +193,11 @@ fn main() -> u8 {
     return cli.report(with_sample_limit(error))
   }
 
-  examine(options) catch failure { return report_failure(failure) }
+  {
+    if options.mission { examine_mission(options) } else { examine(options) }
+  } catch failure {
+    return report_failure(failure)
+  }
+
   0
 }

@@ -5,6 +5,7 @@ import ./assembler { Assembly }
 import ./exposure { Exposure }
 import ./injection { Outcome, Trial }
 import ./liveness { Masks }
+import ./mission { Entry }
 import ./recording { Reason, Run }
 import ./tally { Tally }
 
@@ -25,6 +26,12 @@ pub fn run_summary(run: Run, lists_all_outputs: Bool) -> Text {
   if shown.size < run.outputs.size { text.add(" ...") }
   text + "\n"
 }
+
+pub fn entry_summary(entry: Entry, run: Run, lists_all_outputs: Bool) -> Text {
+  "Line {entry.line_number} ({entry.file} x{entry.count}): " + run_summary(run, lists_all_outputs)
+}
+
+pub fn mission_length(length: Int) -> Text { "The mission takes {cycles(length)}.\n" }
 
 pub fn register_table(exposures: [Exposure], shielded: [Int], length: Int) -> Text {
   var rows: List<List<Text>> = [
@@ -109,6 +116,22 @@ pub fn shield_summary(scores: [Int], shielded: [Int]) -> Text {
   covered = shielded.sum(register => scores[register])
   "\nProtect {names}. That covers {covered.with_commas()} of {total.with_commas()} "
     + "vulnerable bit-cycles ({percent(covered, total)}).\n"
+}
+
+// Each register's score in the run on one line of a mission.
+pub data LineScores { line_number: Int, scores: List<Int> }
+
+pub fn coverage_by_line(lines: [LineScores], shielded: [Int]) -> Text {
+  var text = ""
+  if lines.all(line => line.scores.sum() == 0) { return text }
+  for line in lines {
+    total = line.scores.sum()
+    covered = shielded.sum(register => line.scores[register])
+    share = if total == 0 { "nothing vulnerable" } else { "{percent(covered, total)} covered" }
+    text.add("Line {line.line_number}: {share}.\n")
+  }
+
+  text
 }
 
 pub fn trial_table(flips: Tally) -> Text {

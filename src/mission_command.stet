@@ -1,0 +1,69 @@
+// What the command does with --mission.
+part of main
+
+// What's kept of a mission's runs. Nothing can be printed until the last one has ended, and each
+// run is dropped before the next one starts.
+type Findings {
+  totals: Totals = Totals(),
+  summaries: Text = "",
+  lines: List<report.LineScores> = [],
+}
+
+fn examine_mission(options: Options) {
+  entries = mission.parse(read_source(options.program.path())) catch mission.Error(error) {
+    fail Failure.bad_mission("{line_name(options, error.line_number)}: {error.message}")
+  }
+
+  if entries.is_empty() {
+    fail Failure.bad_mission("{options.program.text()}: a mission needs at least one run")
+  }
+
+  var findings = Findings {}
+  for entry in entries { findings.add(options, entry) }
+  findings.print_report(options)
+}
+
+fn Findings.add(edit self, options: Options, entry: Entry) {
+  line = line_name(options, entry.line_number)
+  name = "{line}: {entry.file}"
+  assembly = assemble(name, read_program(options, entry))
+  run = run_to_end(name, assembly, options.max_cycles)
+  scores = @totals.add(assembly.program, run, entry.count) catch totals.TooLong(_) {
+    limit = totals.max_length.with_commas()
+    fail Failure.bad_mission(
+      "{line}: with x{entry.count}, the mission takes more than {limit} cycles"
+    )
+  }
+
+  @summaries.add(report.entry_summary(entry, run, options.outputs))
+  @lines.push(report.LineScores { line_number: entry.line_number, scores })
+}
+
+fn Findings.print_report(self, options: Options) {
+  scores = @totals.exposures.map(register => register.score())
+  shielded = shielding.choose(scores, options.protect)
+  print(@summaries)
+  print(report.mission_length(@totals.length))
+  print(report.register_table(@totals.exposures, shielded, @totals.length))
+  if options.bits { print(report.bit_table(@totals.exposures)) }
+  print(report.shield_summary(scores, shielded))
+  print(report.coverage_by_line(@lines, shielded))
+}
+
+fn read_program(options: Options, entry: Entry) -> Text {
+  read_source(program_path(options, entry)) catch Failure.read_failed(message) {
+    fail Failure.read_failed("{line_name(options, entry.line_number)}: {message}")
+  }
+}
+
+// The user chose the mission, so it may name any file, as the command line may.
+fn program_path(options: Options, entry: Entry) -> Path {
+  file = system.any_setting(entry.file)
+  folder = options.program.file()?.setting().parent_folder() else "."
+  if folder == "." { "{file}" } else { "{folder.join_path(file)}" }
+}
+
+// How an error names a line of the mission.
+fn line_name(options: Options, line_number: Int) -> Text {
+  "{options.program.text()}:{line_number}"
+}

@@ -1,0 +1,140 @@
+// These tests run the real main with --mission, on a simulated machine.
+import server/scenarios { CommandResult, run_command, write_file }
+
+const programs: List<(Text, Text)> = [
+  ("word.asm", "mov r1, 7\nout r1\n"),
+  ("byte.asm", "mov r2, 0x1234\nand r3, r2, 0xf\nand r2, r2, 0xff\nadd r2, r2, r3\nout r2\n"),
+  ("countdown.asm", "mov r1, 10\nagain: out r1\nsub r1, r1, 1\nbne r1, 0, again\n"),
+  ("long.asm", "mov r1, 499999\nagain: sub r1, r1, 1\nbne r1, 0, again\nout r1\n"),
+  ("idle.asm", "halt\n"),
+  ("empty.asm", ""),
+  ("typo.asm", "halt\nfly\n"),
+  ("crash.asm", "out 1\n\nload r1, [5]\n"),
+  ("fly/word.asm", "out 1\n"),
+  ("fly/lib/idle.asm", "halt\n"),
+]
+
+fn with_programs(scene: fn()) {
+  scenarios.run(main, autostart: false, files: programs.map(x => (x.0[..], x.1.bytes)), scene)
+}
+
+fn run_mission(text: Str, options: Str = "", file: Str = "m.txt") -> CommandResult {
+  write_file(file, text)
+  run_command("--mission {file} {options}")
+}
+
+// Returns the report's lines, with single spaces between their columns.
+fn lines_of(result: CommandResult) -> List<Text> {
+  result.stdout.lines().map(line => line.words().list().join(" "))
+}
+
+fn refusal(exit_code: u8, message: Str) -> CommandResult {
+  CommandResult { exit_code, stderr: "mattered: {message}\n" }
+}
+
+test "the shields are chosen for the whole mission, and a rare run may get none" with scenarios {
+  var unused = ""
+  for register in 4..16 {
+    unused.add("r{register}".pad_end(19))
+    unused.add("0    64,160   0.0%  ........ ........ ........ ........\n")
+  }
+
+  expected = """
+    Line 2 (byte.asm x1): The run took 5 cycles and gave 1 output: 56
+    Line 4 (word.asm x1000): The run took 2 cycles and gave 1 output: 7
+    The mission takes 2,005 cycles.
+
+    Bit-cycles for each register, and the tenths of the run for which each bit was vulnerable
+    (. is never, 0 is under a tenth, and # is always):
+
+    register  vulnerable  harmless  share  31.......23.......15.......7......0
+    r0                 0    64,160   0.0%  ........ ........ ........ ........
+    r1            32,000    32,160  49.8%  44444444 44444444 44444444 44444444  protect
+    r2                80    64,080   0.1%  00000000 00000000 00000000 00000000
+    r3                64    64,096   0.0%  00000000 00000000 00000000 00000000
+    {unused}
+    Protect r1. That covers 32,000 of 32,144 vulnerable bit-cycles (99.5%).
+    Line 2: 0.0% covered.
+    Line 4: 100.0% covered.
+
+    """
+  with_programs(() => {
+    expect run_mission(
+      "; cruise\nbyte.asm\n\nword.asm x1000 ; far more often\n",
+      "-p 1 --samples 0",
+    ) == CommandResult { exit_code: 0, stdout: expected }
+  })
+}
+
+test "a run with nothing vulnerable says so, unless they all have nothing" with scenarios {
+  with_programs(() => {
+    expect run_mission("idle.asm\nword.asm", "-p 0").stdout
+      .contains("(0.0%).\nLine 1: nothing vulnerable.\nLine 2: 0.0% covered.\n")
+
+    lines = lines_of(run_mission("idle.asm\nempty.asm x1000000000"))
+    expect lines[2] == "The mission takes 1 cycle."
+    expect lines.has("No bit was ever vulnerable, so nothing needs protection.")
+    expect not lines[2..].any(line => line.starts_with("Line"))
+  })
+}
+
+test "a program is found from the mission's folder, or for -, the current one" with scenarios {
+  with_programs(() => {
+    write_file("-", "out 3")
+    lines =
+      lines_of(run_mission("\u{feff}word.asm\n../word.asm\n./lib/idle.asm", file: "fly/m.txt"))
+    expect lines[..3] == [
+      "Line 1 (word.asm x1): The run took 1 cycle and gave 1 output: 1",
+      "Line 2 (../word.asm x1): The run took 2 cycles and gave 1 output: 7",
+      "Line 3 (./lib/idle.asm x1): The run took 1 cycle and gave 0 outputs.",
+    ]
+    expect lines_of(run_command("--mission -", input: "word.asm\n-"))[..2] == [
+      "Line 1 (word.asm x1): The run took 2 cycles and gave 1 output: 7",
+      "Line 2 (- x1): The run took 1 cycle and gave 1 output: 3",
+    ]
+  })
+}
+
+test "--outputs and --max-cycles apply to each run, whatever its count" with scenarios {
+  with_programs(() => {
+    text = "countdown.asm x9\ncountdown.asm"
+    expect run_mission(text, "--max-cycles 31").stdout.count(": 10 9 8 7 6 5 4 3 ...\n") == 2
+    expect run_mission(text, "--outputs").stdout.count(": 10 9 8 7 6 5 4 3 2 1\n") == 2
+    expect run_mission(text, "--max-cycles 30") == refusal(
+      1,
+      "m.txt:1: countdown.asm:4: still running after 30 cycles; raise --max-cycles to go on",
+    )
+  })
+}
+
+test "the longest mission is reported exactly, and a longer one is refused" with scenarios {
+  with_programs(() => {
+    lines = lines_of(run_mission("long.asm x1000000000\n", "--samples 0"))
+    expect lines[1] == "The mission takes 1,000,000,000,000,000 cycles."
+    all = "31,999,968,000,000,000"
+    expect lines.has("r1 {all} 32,000,000,000 99.9% 99999999 99999999 99999999 99999999 protect")
+    expect lines.has("Protect r1. That covers {all} of {all} vulnerable bit-cycles (100.0%).")
+    expect run_mission("long.asm x1000000000\nidle.asm\nidle.asm", "--samples 0")
+      == refusal(1, "m.txt:2: with x1, the mission takes more than 1,000,000,000,000,000 cycles")
+  })
+}
+
+test "a bad line gets no report, even after a good one" with scenarios {
+  (line, exit_code, message) = each(
+    ("word.asm x0", 1, "expected a count from x1 to x1000000000, not 'x0'"),
+    ("typo.asm", 1, "typo.asm:2: 'fly' isn't an instruction"),
+    ("crash.asm x2", 1, "crash.asm:3: cycle 1 used address 5, outside the data"),
+    ("lost.asm x2", 2, "\"lost.asm\": no such file or folder"),
+  )
+  with_programs(() => {
+    expect run_mission("word.asm\n{line}\nword.asm") == refusal(u8(exit_code), "m.txt:2: {message}")
+  })
+}
+
+test "a mission that's empty or missing gets no report" with scenarios {
+  with_programs(() => {
+    expect run_mission(each("", "; word.asm\n\n"))
+      == refusal(1, "m.txt: a mission needs at least one run")
+    expect run_command("--mission x") == refusal(2, "\"x\": no such file or folder")
+  })
+}
