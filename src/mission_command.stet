@@ -7,6 +7,8 @@ type Findings {
   totals: Totals = Totals(),
   summaries: Text = "",
   lines: List<report.LineScores> = [],
+  flips: Tally = Tally(),
+  refutation: Text? = none,  // the error for the first harmless flip that did harm
 }
 
 fn examine_mission(options: Options) {
@@ -37,6 +39,19 @@ fn Findings.add(edit self, options: Options, entry: Entry) {
 
   @summaries.add(report.entry_summary(entry, run, options.outputs))
   @lines.push(report.LineScores { line_number: entry.line_number, scores })
+
+  flips = injection.sample(assembly.program, run, options.samples, options.seed)
+  @check_flips(line, assembly.program, run, flips)
+}
+
+fn Findings.check_flips(edit self, line: Str, program: Program, run: Run, flips: [Flip]) {
+  proved require every flip in flips { flip.is_within(run) }
+
+  trials = injection.try_all(program, run, flips)
+  @flips.add(trials)
+  if @refutation is none and trials.first_where(trial => trial.refutes_analysis()) is some(trial) {
+    @refutation = "{line}: {report.refutation(trial)}"
+  }
 }
 
 fn Findings.print_report(self, options: Options) {
@@ -48,6 +63,8 @@ fn Findings.print_report(self, options: Options) {
   if options.bits { print(report.bit_table(@totals.exposures)) }
   print(report.shield_summary(scores, shielded))
   print(report.coverage_by_line(@lines, shielded))
+  print(report.trial_table(@flips))
+  if @refutation is some(message) { fail Failure.refuted(message) }
 }
 
 fn read_program(options: Options, entry: Entry) -> Text {

@@ -1,5 +1,6 @@
 // These tests run the real main with --mission, on a simulated machine.
 import server/scenarios { CommandResult, run_command, write_file }
+import ./samples
 
 const programs: List<(Text, Text)> = [
   ("word.asm", "mov r1, 7\nout r1\n"),
@@ -28,10 +29,6 @@ fn lines_of(result: CommandResult) -> List<Text> {
   result.stdout.lines().map(line => line.words().list().join(" "))
 }
 
-fn refusal(exit_code: u8, message: Str) -> CommandResult {
-  CommandResult { exit_code, stderr: "mattered: {message}\n" }
-}
-
 test "the shields are chosen for the whole mission, and a rare run may get none" with scenarios {
   var unused = ""
   for register in 4..16 {
@@ -56,6 +53,8 @@ test "the shields are chosen for the whole mission, and a rare run may get none"
     Protect r1. That covers 32,000 of 32,144 vulnerable bit-cycles (99.5%).
     Line 2: 0.0% covered.
     Line 4: 100.0% covered.
+
+    No bits were flipped to check this.
 
     """
   with_programs(() => {
@@ -100,7 +99,7 @@ test "--outputs and --max-cycles apply to each run, whatever its count" with sce
     text = "countdown.asm x9\ncountdown.asm"
     expect run_mission(text, "--max-cycles 31").stdout.count(": 10 9 8 7 6 5 4 3 ...\n") == 2
     expect run_mission(text, "--outputs").stdout.count(": 10 9 8 7 6 5 4 3 2 1\n") == 2
-    expect run_mission(text, "--max-cycles 30") == refusal(
+    expect run_mission(text, "--max-cycles 30") == refused(
       1,
       "m.txt:1: countdown.asm:4: still running after 30 cycles; raise --max-cycles to go on",
     )
@@ -115,7 +114,7 @@ test "the longest mission is reported exactly, and a longer one is refused" with
     expect lines.has("r1 {all} 32,000,000,000 99.9% 99999999 99999999 99999999 99999999 protect")
     expect lines.has("Protect r1. That covers {all} of {all} vulnerable bit-cycles (100.0%).")
     expect run_mission("long.asm x1000000000\nidle.asm\nidle.asm", "--samples 0")
-      == refusal(1, "m.txt:2: with x1, the mission takes more than 1,000,000,000,000,000 cycles")
+      == refused(1, "m.txt:2: with x1, the mission takes more than 1,000,000,000,000,000 cycles")
   })
 }
 
@@ -127,14 +126,54 @@ test "a bad line gets no report, even after a good one" with scenarios {
     ("lost.asm x2", 2, "\"lost.asm\": no such file or folder"),
   )
   with_programs(() => {
-    expect run_mission("word.asm\n{line}\nword.asm") == refusal(u8(exit_code), "m.txt:2: {message}")
+    expect run_mission("word.asm\n{line}\nword.asm") == refused(u8(exit_code), "m.txt:2: {message}")
   })
 }
 
 test "a mission that's empty or missing gets no report" with scenarios {
   with_programs(() => {
     expect run_mission(each("", "; word.asm\n\n"))
-      == refusal(1, "m.txt: a mission needs at least one run")
-    expect run_command("--mission x") == refusal(2, "\"x\": no such file or folder")
+      == refused(1, "m.txt: a mission needs at least one run")
+    expect run_command("--mission x") == refused(2, "\"x\": no such file or folder")
+  })
+}
+
+// Returns the numbers in the table of flips, row after row.
+fn flip_counts(result: CommandResult) -> List<Int> {
+  lines_of(result).last_items(2).flat_map(row => row.words().filter_map(word => word.to_int()))
+}
+
+test "each run gets the flips that it would alone, whatever its count" (seed: Int) with scenarios {
+  with_programs(() => {
+    options = "--samples 9 --seed {seed}"
+    first = flip_counts(run_command("countdown.asm {options}"))
+    second = flip_counts(run_command("byte.asm {options}"))
+    expect flip_counts(run_mission("countdown.asm x50\nbyte.asm\nidle.asm\nbyte.asm x7", options))
+      == List.filled_by(10, at => first[at] + 2 * second[at])
+  })
+}
+
+// The analysis is never wrong, so this stands in for main, and gives the check wrong verdicts.
+fn mission_with_wrong_verdicts() -> u8 {
+  options = cli.read<Options>("mattered") catch error { return cli.report(error) }
+  example = samples.of("mov r1, 7\nout r1") catch _ { panic("the example should run") }
+  var findings = Findings {}
+  for index, cycle in [0, 1, 1, 0] {
+    flip = Flip { cycle, register: 1, bit: 3, is_vulnerable: false }
+    findings.check_flips(line_name(options, index + 1), example.program, example.run, [flip])
+  }
+
+  findings.print_report(options) catch failure { return report_failure(failure) }
+  0
+}
+
+test "a harmless flip that did harm ends a mission with 4, and its line is named" with scenarios {
+  scenarios.run(mission_with_wrong_verdicts, autostart: false, () => {
+    result = run_command("--mission m.txt")
+    expect result.exit_code == 4
+    expect lines_of(result).has("harmless 4 2 2 0 0")
+    expect result.stderr
+      == "mattered: m.txt:2: the analysis is wrong: bit 3 of r1 was marked harmless "
+        + "before cycle 1, but a flip there did harm (wrong output)\n"
   })
 }
