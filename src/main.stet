@@ -44,6 +44,7 @@ Options is cli.Cli { program as "PROGRAM", protect as "-p --protect" }
 type Failure =
   | bad_program(Text)
   | bad_mission(Text)
+  | bad_option(Text)
   | read_failed(Text)
   | write_failed(Text)
   | refuted(Text)
@@ -168,6 +169,7 @@ fn report_error(exit_code: u8, message: Str) -> u8 {
 fn report_failure(failure: Failure) -> u8 {
   match failure {
     :bad_program(message) | :bad_mission(message) => report_error(1, message)
+    :bad_option(message) => cli.report(cli.invalid("mattered", system.unquoted_line(message)))
     :read_failed(message) => report_error(2, message)
     :write_failed(message) => report_error(3, message)
     :refuted(message) => report_error(4, message)

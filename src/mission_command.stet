@@ -7,6 +7,7 @@ type Findings {
   totals: Totals = Totals(),
   summaries: Text = "",
   lines: List<report.LineScores> = [],
+  trace: Text = "",
   flips: Tally = Tally(),
   refutation: Text? = none,  // the error for the first harmless flip that did harm
 }
@@ -18,6 +19,10 @@ fn examine_mission(options: Options) {
 
   if entries.is_empty() {
     fail Failure.bad_mission("{options.program.text()}: a mission needs at least one run")
+  }
+
+  if options.trace > 0 and entries.size > 1 {
+    fail Failure.bad_option("--trace: needs a mission of one run, not {entries.size.with_commas()}")
   }
 
   var findings = Findings {}
@@ -39,6 +44,9 @@ fn Findings.add(edit self, options: Options, entry: Entry) {
 
   @summaries.add(report.entry_summary(entry, run, options.outputs))
   @lines.push(report.LineScores { line_number: entry.line_number, scores })
+  if options.trace > 0 {
+    @trace = report.trace_table(assembly, run, options.from, options.trace)
+  }
 
   flips = injection.sample(assembly.program, run, options.samples, options.seed)
   @check_flips(line, assembly.program, run, flips)
@@ -61,6 +69,7 @@ fn Findings.print_report(self, options: Options) {
   print(report.mission_length(@totals.length))
   print(report.register_table(@totals.exposures, shielded, @totals.length))
   if options.bits { print(report.bit_table(@totals.exposures)) }
+  if options.trace > 0 { print(@trace) }
   print(report.shield_summary(scores, shielded))
   print(report.coverage_by_line(@lines, shielded))
   print(report.trial_table(@flips))

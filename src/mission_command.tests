@@ -177,3 +177,26 @@ test "a harmless flip that did harm ends a mission with 4, and its line is named
         + "before cycle 1, but a flip there did harm (wrong output)\n"
   })
 }
+
+test "a mission of one run that happens once has that run's report" (seed: Int) with scenarios {
+  with_programs(() => {
+    write_file("p.asm", samples.generated(seed).source)
+    options = "--bits --outputs --trace 5 --from 2 --samples 3 --seed {seed} -p 2"
+    var lines = run_command("p.asm {options}").stdout.lines().map(line => "{line}")
+    length: Text = lines[0].words().list()[3]
+    at = lines.find_where(line => line.starts_with("Protect")) else panic("r0 is always output")
+    lines.insert(at + 1, "Line 1: {lines[at].cut('(').1?.trim_suffix(").") else ""} covered.")
+    lines.insert(1, "The mission takes {length} cycles.")
+    expect run_mission("p.asm", options).stdout == "Line 1 (p.asm x1): {lines.join("\n")}\n"
+  })
+}
+
+test "--trace needs a mission of one run, which may happen many times" with scenarios {
+  with_programs(() => {
+    expect lines_of(run_mission("; one\nword.asm x50\n\n", "--trace 9"))
+      .has("1 2 out r1 r1=ffffffff")
+    expect run_mission("word.asm\nword.asm", "--trace 0 --from 1").exit_code == 0
+    expect run_mission("word.asm\n{each("word.asm", "crash.asm")}", "--trace 1")
+      == refused(2, "--trace: needs a mission of one run, not 2 (see --help)")
+  })
+}
