@@ -9,12 +9,12 @@ const capacity = 1 << 24
 pub data Origin { line_number: Int, text: Text }
 
 // There's one origin for each instruction.
-pub data Assembly { program: Program, origins: List<Origin> }
+pub data Assembly { program: Program, origins: List<Origin>, labels: Labels = Labels {} }
 
 pub data Error { line_number: Int, message: Text }
 
 // An Error whose line isn't known yet.
-type Mistake { message: Text }
+pub data Mistake { message: Text }
 
 type Statement { line_number: Int, text: Str, mnemonic: Str, operands: List<Str> }
 
@@ -23,8 +23,19 @@ type Section = code | data
 
 // A label is in doubt if it stands alone after data, and no more data comes next. It names code,
 // but may have been meant as the end of that data, so it can only be a target.
-type Place { section: Section, address: Word, is_in_doubt: Bool = false }
-type Labels { places: Map<Text, Place> = Map() }
+type Place {
+  section: Section,
+  address: Word,
+  is_in_doubt: Bool = false,
+  next_boundary: Word = 0,  // the position of the first boundary that comes after what it names
+}
+
+// The boundaries are the address of each labeled `.word` or `.space`, and then the data's end.
+pub type Labels { places: Map<Text, Place> = Map(), boundaries: List<Word> = [] }
+
+// Some words of data, one after another.
+pub data Span { start: Word, size: Word }
+
 type WaitingLabel { name: Str, line_number: Int }
 
 // What the first pass finds: the statements, and the place of each label.
@@ -54,6 +65,7 @@ pub fn assemble(source: Str) -> Assembly {
   }
 
   layout.place_waiting_labels(:code, layout.code_size, statement_line: none)
+  layout.labels.boundaries.push(Word(layout.data_size))
   var assembly = Assembly { program: Program { code: [], memory: [] }, origins: [] }
   for at, statement in layout.statements {
     invariant assembly.program.code.size == instruction_count(layout.statements[..at])
@@ -64,6 +76,7 @@ pub fn assemble(source: Str) -> Assembly {
     }
   }
 
+  assembly.labels = take layout.labels
   assembly
 }
 
@@ -125,10 +138,17 @@ fn Layout.add_label(edit self, line_number: Int, label: Str) {
 // `statement_line` is the line of the statement that's about to be added, or none at the file's
 // end.
 fn Layout.place_waiting_labels(edit self, section: Section, address: Int, statement_line: Int?) {
+  if section is :data and not @waiting_labels.is_empty() { @labels.boundaries.push(Word(address)) }
+  next_boundary = Word(@labels.boundaries.size)
   for label in @waiting_labels {
     ends_data = section is :code and @statements.last() is some(last) and last.is_data()
     is_in_doubt = ends_data and label.line_number != statement_line
-    @labels.places[label.name] = Place { section, address: Word(address), is_in_doubt }
+    @labels.places[label.name] = Place {
+      section,
+      address: Word(address),
+      is_in_doubt,
+      next_boundary,
+    }
   }
 
   @waiting_labels.clear()
@@ -350,6 +370,13 @@ fn Labels.constant(self, text: Str, used_in: Section? = none) -> Word {
 
   parse_number(text)
     else fail Mistake { message: "expected a label or a 32-bit number, not '{text}'" }
+}
+
+// Returns the words from a label on data up to the next labeled data, or the data's end.
+pub fn Labels.span(self, label: Str) -> Span {
+  place = @places.get(label) else fail Mistake { message: "'{label}' isn't defined" }
+  start = @constant(label, :data)
+  Span { start, size: @boundaries[place.next_boundary] - start }
 }
 
 fn register(text: Str) -> Register {

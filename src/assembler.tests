@@ -304,3 +304,52 @@ test "wherever a label and its use stand, it's the right address or it's refused
     }
   }
 }
+
+test "a label's span goes past code and unlabeled data, and ends at any labeled data" {
+  source = """
+    a: b:  .word 1, 2
+    doubt:
+    code:  out 1
+           .space 3
+    empty: .space 0
+    alone:
+           .word 4
+    end:   .space 0
+    """
+  labels = assemble(source).labels
+  (label, start, size) =
+    each(("a", 0, 5), ("b", 0, 5), ("empty", 5, 0), ("alone", 5, 1), ("end", 6, 0))
+  expect labels.span(label) == Span { start: Word(start), size: Word(size) }
+  expect labels.span("doubt") fails Mistake { message: doubt_about("doubt") }
+  expect labels.span("code") fails Mistake { .. }
+  expect labels.span("5") fails Mistake { message: "'5' isn't defined" }
+}
+
+// How many words of data there are from lines[at] on, before the next data that has a label.
+fn room_from(lines: [Line], at: Int) -> Int {
+  var room: Int? = none, is_labeled = false
+  for line in lines[at..] {
+    if line.text.starts_with("NAME") { is_labeled = true }
+    if line.words is some(words) {
+      if is_labeled and room is not none { break }
+      room = (room else 0) + words
+    }
+
+    if line.is_statement() { is_labeled = false }
+  }
+
+  room else panic("the label should name data")
+}
+
+test "wherever a label stands, it has the right span or it's refused" (lines: Lines) {
+  for at, line in lines {
+    source = source_of(lines, label_at: at, use_at: at, line.text.replace("NAME", "l{at}"))
+    labels = assemble(source).labels
+    address = meaning(lines, at).address_in(addresses[0]) catch mistake {
+      expect labels.span("x") fails Mistake { message: mistake.message }
+      continue
+    }
+
+    expect labels.span("x") == Span { start: Word(address), size: Word(room_from(lines, at)) }
+  }
+}
