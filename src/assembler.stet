@@ -400,7 +400,7 @@ fn is_label(text: Str) -> Bool {
 }
 
 // A negative number is stored in two's complement.
-fn parse_number(text: Str) -> Word? {
+pub fn parse_number(text: Str) -> Word? {
   digits = text.strip_prefix("-") else return parse_natural(text)
   magnitude = try parse_natural(digits)
   if magnitude > alu.sign_bit { none } else { 0 -% magnitude }
