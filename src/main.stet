@@ -13,6 +13,7 @@ import ./machine { Program }
 import ./mission { Entry }
 import ./recording { Run }
 import ./report
+import ./setting
 import ./shielding
 import ./tally { Tally }
 import ./totals { Totals }

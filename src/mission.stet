@@ -1,5 +1,6 @@
 // Reads the text of a mission, which has a run on each line. README.md describes the format.
-import ./assembler
+import ./assembler { Mistake }
+import ./setting { Setting }
 
 const max_count = 1_000_000_000
 
@@ -7,7 +8,7 @@ const max_count = 1_000_000_000
 pub type RunCount = Int where 1 <= it <= max_count
 
 // A line that has a run. `file` is its program's, as written.
-pub data Entry { line_number: Int, file: Text, count: RunCount = 1 }
+pub data Entry { line_number: Int, file: Text, count: RunCount = 1, settings: List<Setting> = [] }
 
 pub data Error { line_number: Int, message: Text }
 
@@ -15,7 +16,12 @@ pub fn parse(source: Str) -> List<Entry> {
   var entries = List<Entry>()
   for index, line in assembler.split_lines(source) {
     fields = assembler.without_comment(line).words().list()
-    if not fields.is_empty() { entries.push(parse_entry(index + 1, fields)) }
+    if fields.is_empty() { continue }
+    entry = parse_entry(index + 1, fields) catch mistake {
+      fail Error { line_number: index + 1, message: mistake.message }
+    }
+
+    entries.push(entry)
   }
 
   entries
@@ -24,13 +30,13 @@ pub fn parse(source: Str) -> List<Entry> {
 fn parse_entry(line_number: Int, fields: [Str]) -> Entry {
   var entry = Entry { line_number, file: fields[0] }
   for at, field in fields[1..] {
-    if at > 0 {
-      fail Error { line_number, message: "expected nothing more, not '{field}'" }
-    }
-
-    entry.count = parse_count(field) else fail Error {
-      line_number,
-      message: "expected a count from x1 to x{max_count}, not '{field}'",
+    // A label may start with an x too, as in `x2=5`.
+    if at == 0 and not field.has('=') {
+      entry.count = parse_count(field) else fail Mistake {
+        message: "expected a count from x1 to x{max_count}, or a setting, not '{field}'",
+      }
+    } else {
+      entry.settings.push(setting.parse(field))
     }
   }
 

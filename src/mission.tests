@@ -21,7 +21,18 @@ test "comments and blank lines are skipped but counted, however they end" {
 
 test "a count is decimal, from 1 to 1,000,000,000" {
   field = each("x0", "x1000000001", "x99999999999999999999", "x", "x-1", "x+1", "x0x10", "x1,000")
-  expect refusal("a\nb {field}") == "2: expected a count from x1 to x1000000000, not '{field}'"
+  expect refusal("a\nb {field}")
+    == "2: expected a count from x1 to x1000000000, or a setting, not '{field}'"
+}
+
+test "settings come after the file and any count" {
+  (first, second) = (setting.parse("x2=5"), setting.parse("b=1,2"))
+  expect parse("a=1 x2=5\tb=1,2\na x3 x2=5;b=1") == [
+    Entry { line_number: 1, file: "a=1", settings: [first, second] },
+    Entry { line_number: 2, file: "a", count: 3, settings: [first] },
+  ]
+  expect refusal(each("a b=1 x2", "a x1 x2")) == "1: expected a setting such as label=1,2, not 'x2'"
+  expect refusal("a b=1, 2") == "1: b=1,: expected a 32-bit number, not ''"
 }
 
 test "any text is read or refused, without a panic" (text: Text) { _ = refusal("a {text}") }

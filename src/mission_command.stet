@@ -33,7 +33,11 @@ fn examine_mission(options: Options) {
 fn Findings.add(edit self, options: Options, entry: Entry) {
   line = line_name(options, entry.line_number)
   name = "{line}: {entry.file}"
-  assembly = assemble(name, read_program(options, entry))
+  var assembly = assemble(name, read_program(options, entry))
+  setting.apply(edit assembly.program.memory, assembly.labels, entry.settings) catch mistake {
+    fail Failure.bad_mission("{line}: {mistake.message}")
+  }
+
   run = run_to_end(name, assembly, options.max_cycles)
   scores = @totals.add(assembly.program, run, entry.count) catch totals.TooLong(_) {
     limit = totals.max_length.with_commas()

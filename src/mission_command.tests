@@ -11,6 +11,13 @@ const programs: List<(Text, Text)> = [
   ("empty.asm", ""),
   ("typo.asm", "halt\nfly\n"),
   ("crash.asm", "out 1\n\nload r1, [5]\n"),
+  ("sum.asm", "tab: .word 5, 6\n.word 7\ntab_end: .space 0\nspare: .word 9\n{table_sum}\n"),
+  ("pick.asm", "index: .word 1\n.word 8, 9\nload r1, [index]\nload r2, [r1]\nout r2\n"),
+  (
+    "fly/gate.asm",
+    "value: .word 0xabcd\nmask: .word 0xff\nload r1, [value]\nload r2, [mask]\n"
+      + "and r3, r1, r2\nstore 0, [mask]\nout r3\n",
+  ),
   ("fly/word.asm", "out 1\n"),
   ("fly/lib/idle.asm", "halt\n"),
 ]
@@ -120,9 +127,11 @@ test "the longest mission is reported exactly, and a longer one is refused" with
 
 test "a bad line gets no report, even after a good one" with scenarios {
   (line, exit_code, message) = each(
-    ("word.asm x0", 1, "expected a count from x1 to x1000000000, not 'x0'"),
+    ("word.asm x0", 1, "expected a count from x1 to x1000000000, or a setting, not 'x0'"),
     ("typo.asm", 1, "typo.asm:2: 'fly' isn't an instruction"),
     ("crash.asm x2", 1, "crash.asm:3: cycle 1 used address 5, outside the data"),
+    ("sum.asm tab=1,2,3,4", 1, "tab=1,2,3,4: 'tab' has room for 3 words, not 4"),
+    ("pick.asm index=3", 1, "pick.asm:4: cycle 1 used address 3, outside the data"),
     ("lost.asm x2", 2, "\"lost.asm\": no such file or folder"),
   )
   with_programs(() => {
@@ -198,5 +207,43 @@ test "--trace needs a mission of one run, which may happen many times" with scen
     expect run_mission("word.asm\nword.asm", "--trace 0 --from 1").exit_code == 0
     expect run_mission("word.asm\n{each("word.asm", "crash.asm")}", "--trace 1")
       == refused(2, "--trace: needs a mission of one run, not 2 (see --help)")
+  })
+}
+
+test "neither a setting nor a store carries over to another line" with scenarios {
+  with_programs(() => {
+    text = "gate.asm x2 mask=-1 value=0b101\r\ngate.asm\rlib/idle.asm\tx3\n"
+    lines = lines_of(run_mission(text, "-p 2 --samples 0", file: "fly/m.txt"))
+    expect lines[..4] == [
+      "Line 1 (gate.asm x2): The run took 5 cycles and gave 1 output: 5",
+      "Line 2 (gate.asm x1): The run took 5 cycles and gave 1 output: 205",
+      "Line 3 (lib/idle.asm x3): The run took 1 cycle and gave 0 outputs.",
+      "The mission takes 18 cycles.",
+    ]
+    expect lines.has("r1 144 432 25.0% 22222222 22222222 22222222 33333333 protect")
+    expect lines.has("r2 33 543 5.7% 00000000 00000000 00000000 00..01.1")
+    expect lines.has("r3 192 384 33.3% 33333333 33333333 33333333 33333333 protect")
+    expect lines.last_items(6)[..4] == [
+      "Protect r3, r1. That covers 336 of 369 vulnerable bit-cycles (91.0%).",
+      "Line 1: 98.4% covered.",
+      "Line 2: 73.3% covered.",
+      "Line 3: nothing vulnerable.",
+    ]
+  })
+}
+
+test "a setting may fill part of a table, or all of it" with scenarios {
+  with_programs(() => {
+    text = "sum.asm tab=10\nsum.asm x4 tab=1,2,3\n"
+    lines = lines_of(run_command("--mission - --samples 0", input: text))
+    expect lines[..3] == [
+      "Line 1 (sum.asm x1): The run took 14 cycles and gave 1 output: 23",
+      "Line 2 (sum.asm x4): The run took 14 cycles and gave 1 output: 6",
+      "The mission takes 70 cycles.",
+    ]
+    expect lines.has("r3 2,240 0 100.0% ######## ######## ######## ######## protect")
+    expect lines.has(
+      "Protect r3, r1, r2. That covers 4,640 of 4,640 vulnerable bit-cycles (100.0%)."
+    )
   })
 }
