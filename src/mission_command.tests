@@ -247,3 +247,70 @@ test "a setting may fill part of a table, or all of it" with scenarios {
     )
   })
 }
+
+// Returns a generated program with its four words of data in two tables, and `words` in place of
+// those that the second one starts with. Both come after the code.
+fn with_tables(seed: Int, words: [Text]) -> Text {
+  var second: List<Text> = ["0xf0f0", "-1", "0x80000000"]
+  for at, word in words { second[at] = word }
+  code = samples.generated(seed).source.lines()[1..].join("\n")
+  "{code}\nfirst: .word 3\nsecond: .word {second[0]}\n.word {second[1]}, {second[2]}"
+}
+
+// Returns the vulnerable and harmless times that --bits lists, from r0's lowest bit on.
+fn bit_times(result: CommandResult) -> List<(Int, Int)> {
+  result.stdout.lines().filter_map(line => {
+    [_, _, vulnerable, harmless] = line.words().list() else return none
+    (try vulnerable.to_int(), try harmless.to_int())
+  })
+}
+
+type Numbers = List<i32> where it.size <= 3
+type DrawnRun { program: Bool, count: mission.RunCount, numbers: Numbers }
+type DrawnRuns = List<DrawnRun> where 1 <= it.size <= 3
+
+test "a mission adds up what its programs give alone, with the settings in their sources" (
+  seeds: (Int, Int),
+  runs: DrawnRuns,
+  limit: Limit,
+) with scenarios {
+  with_programs(() => {
+    write_file("true.asm", with_tables(seeds.0, []))
+    write_file("false.asm", with_tables(seeds.1, []))
+    var text = "", times = List.filled(512, (0, 0)), scores = List.filled(16, 0)
+    var summaries = List<Text>(), scores_by_run = List<List<Int>>()
+    for at, run in runs {
+      words = run.numbers.map(number => "{number}")
+      settings = if words.is_empty() { "" } else { "second={words.join(",")}" }
+      text.add("{run.program}.asm x{run.count} {settings}\n")
+
+      source = with_tables(if run.program { seeds.0 } else { seeds.1 }, words)
+      alone = run_command("- --bits --outputs --samples 0", input: source)
+      summaries.push("Line {at + 1} ({run.program}.asm x{run.count}): {lines_of(alone)[0]}")
+      scores_by_run.push(List.filled(16, 0))
+      for bit, (vulnerable, harmless) in bit_times(alone) {
+        times[bit] = (times[bit].0 + run.count * vulnerable, times[bit].1 + run.count * harmless)
+        scores[bit / 32] += run.count * vulnerable
+        scores_by_run[at][bit / 32] += vulnerable
+      }
+    }
+
+    result = run_mission(text, "--bits --outputs --samples 2 -p {limit}")
+    lines = lines_of(result)
+    expect result.exit_code == 0
+    expect lines[..runs.size] == summaries
+    expect lines[runs.size] == "The mission takes {(times[0].0 + times[0].1).with_commas()} cycles."
+    expect bit_times(result) == times
+
+    ranked = List.filled_by(16, register => register).sorted_by(register => -scores[register])
+    chosen = ranked.first_items(limit).filter(register => scores[register] > 0)
+    names = if limit == 0 { "nothing" } else { chosen.map(register => "r{register}").join(", ") }
+    covered = chosen.sum(register => scores[register]).with_commas()
+    summary = "Protect {names}. That covers {covered} of {scores.sum().with_commas()} "
+    protect_at = lines.find_where(line => line.starts_with(summary)) else panic("no '{summary}'")
+    for at, own in scores_by_run {
+      tenths = 1000 * chosen.sum(register => own[register]) / own.sum()
+      expect lines[protect_at + 1 + at] == "Line {at + 1}: {tenths / 10}.{tenths % 10}% covered."
+    }
+  })
+}
