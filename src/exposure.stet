@@ -16,7 +16,7 @@ pub data Exposure { bits: List<BitTime> }
 // The register's vulnerable bit-cycles.
 pub fn Exposure.score(self) -> Int { @bits.sum(bit => bit.vulnerable) }
 
-spec fn Exposure.accounts_for(self, length: Int) -> Bool {
+pub spec fn Exposure.accounts_for(self, length: Int) -> Bool {
   @bits.size == word_bits and every bit in @bits {
     bit.vulnerable >= 0 and bit.harmless >= 0 and bit.vulnerable + bit.harmless == length
   }

@@ -25,15 +25,51 @@ fn not_a_setting(text: Str) -> Mistake {
 
 // Writes the settings into a program's data. `labels` are that program's.
 pub fn apply(edit memory: List<Word>, labels: Labels, settings: [Setting]) {
+  claim memory.size == old memory.size
+
+  // Each setting fits in its label's span, and all of its numbers are there.
+  claim if succeeds {
+    every setting in settings { setting.is_in(labels, memory) }
+  }
+
+  // Other words stay as declared.
+  claim if succeeds {
+    every address, word in memory {
+      word == (old memory)[address] or any setting in settings { setting.sets(labels, address) }
+    }
+  }
+
   var is_set = List.filled(memory.size, false)
-  for setting in settings {
+  for done, setting in settings {
+    invariant every each in settings[..done] { each.is_in(labels, memory) }
+    invariant every each in settings[..done] {
+      every address, is_taken in is_set { is_taken or not each.sets(labels, address) }
+    }
+
     start = setting.start(labels)
+    spec (earlier, was_set) = (memory, is_set)
     for at, word in setting.words {
+      invariant every address, was_taken in was_set {
+        if was_taken { is_set[address] and memory[address] == earlier[address] }
+      }
+
+      invariant every i in 0..at { is_set[start + i] and memory[start + i] == setting.words[i] }
+
       if is_set[start + at] { fail setting.mistake("this line has already set that word") }
       is_set[start + at] = true
       memory[start + at] = word
     }
   }
+}
+
+spec fn Setting.is_in(self, labels: Labels, memory: [Word]) -> Bool {
+  span = labels.span(@label) catch _ { return false }
+  @words.size <= span.size and every at, word in @words { memory.get(span.start + at) == word }
+}
+
+spec fn Setting.sets(self, labels: Labels, address: Int) -> Bool {
+  span = labels.span(@label) catch _ { return false }
+  0 <= address - span.start < @words.size
 }
 
 // Returns the address of the setting's first word, or fails if they don't all fit.
