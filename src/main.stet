@@ -139,15 +139,18 @@ fn examine(options: Options) {
   check_flips(assembly.program, run, flips)
 }
 
+spec fn all_pass(flips: [Flip], program: Program, run: Run) -> Bool {
+  every flip in flips { flip.is_vulnerable or flip.does_no_harm(program, run) }
+}
+
 fn check_flips(program: Program, run: Run, flips: [Flip]) {
   proved require every flip in flips { flip.is_within(run) }
 
   // It only succeeds if no flip that was marked harmless does harm, and only says that the analysis
   // is wrong if one does.
-  spec all_pass = every flip in flips { flip.is_vulnerable or flip.does_no_harm(program, run) }
-  claim if succeeds { all_pass }
-  claim if fails Failure.refuted(_) { not all_pass }
-  claim if print never failed and not all_pass { fails Failure.refuted(_) }
+  claim if succeeds { all_pass(flips, program, run) }
+  claim if fails Failure.refuted(_) { not all_pass(flips, program, run) }
+  claim if print never failed and not all_pass(flips, program, run) { fails Failure.refuted(_) }
 
   trials = injection.try_all(program, run, flips)
   print(report.trial_table(Tally(trials)))
@@ -187,10 +190,15 @@ fn with_sample_limit(take error: cli.Error) -> cli.Error {
 fn main() -> u8 {
   // The program isn't even read unless the number of samples is within README.md's limit.
   claim before examine(options) { 0 <= options.samples <= 1_000_000 }
+  claim before examine_mission(options) { 0 <= options.samples <= 1_000_000 }
 
   claim if examine failed { result != 0 }
   claim if examine failed Failure.bad_program(_) { result == 1 }
   claim if examine failed Failure.refuted(_) { result == 4 }
+
+  claim if examine_mission failed { result != 0 }
+  claim if examine_mission failed Failure.bad_program(_) | Failure.bad_mission(_) { result == 1 }
+  claim if examine_mission failed Failure.refuted(_) { result == 4 }
 
   options = cli.read<Options>("mattered") catch error {
     return cli.report(with_sample_limit(error))

@@ -13,6 +13,30 @@ type Findings {
 }
 
 fn examine_mission(options: Options) {
+  // Nothing is printed until every line has been run, and a line that fails gets no report.
+  claim never uses Stdout except [print]
+  claim never uses Console except [print]
+  claim never uses print except [Findings.print_report]
+  claim before Findings.print_report(_, _) { Findings.add never failed }
+  claim if mission.parse failed { fails Failure.bad_mission(_) }
+  claim if Findings.add failed Failure.bad_mission(_) { fails Failure.bad_mission(_) }
+  claim if Findings.add failed Failure.bad_program(_) { fails Failure.bad_program(_) }
+
+  // The report is of one run for each line, counted as often as that line says.
+  claim before Findings.print_report(findings, given) {
+    given == options
+      and any mission.parse(_) returned entries { entries.size > 0 and findings.are_of(entries) }
+  }
+
+  // It only succeeds if no flip that was marked harmless does harm, in any of the runs.
+  claim if succeeds {
+    every Findings.check_flips(_, _, program, run, flips) returned _ {
+      all_pass(flips, program, run)
+    }
+  }
+
+  claim if Findings.print_report failed Failure.refuted(_) { fails Failure.refuted(_) }
+
   entries = mission.parse(read_source(options.program.path())) catch mission.Error(error) {
     fail Failure.bad_mission("{line_name(options, error.line_number)}: {error.message}")
   }
@@ -26,11 +50,59 @@ fn examine_mission(options: Options) {
   }
 
   var findings = Findings {}
-  for entry in entries { findings.add(options, entry) }
+  for at, entry in entries {
+    invariant findings.are_of(entries[..at])
+    invariant findings.refutation is not none
+      or every Findings.check_flips(_, _, program, run, flips) returned _ {
+        all_pass(flips, program, run)
+      }
+
+    findings.add(options, entry)
+  }
+
   findings.print_report(options)
 }
 
+// Whether each entry has added one whole run to the totals, with its count, and has its scores.
+spec fn Findings.are_of(self, entries: [Entry]) -> Bool {
+  @totals.runs.size == entries.size and @lines.size == entries.size and every at, entry in entries {
+    counted = @totals.runs[at]
+    counted.count == entry.count
+      and counted.run.is_of(counted.program)
+      and @lines[at].line_number == entry.line_number
+      and exposure.are_scores_of(@lines[at].scores, counted.program, counted.run)
+  }
+}
+
 fn Findings.add(edit self, options: Options, entry: Entry) {
+  claim if assembler.assemble failed or recording.record failed { fails Failure.bad_program(_) }
+  claim if setting.apply failed or Totals.add failed { fails Failure.bad_mission(_) }
+
+  // The run starts afresh, from the program as it was assembled and this line's settings.
+  claim before setting.apply(memory, labels, settings) {
+    settings == entry.settings and any assembler.assemble(_) returned assembly {
+      memory == assembly.program.memory and labels == assembly.labels
+    }
+  }
+
+  claim before recording.record(program, max_cycles) {
+    max_cycles == options.max_cycles
+      and (any assembler.assemble(_) returned assembly { program.code == assembly.program.code })
+      and any setting.apply(memory, _, _) returned _ { program.memory == memory }
+  }
+
+  // That's the run that's counted, and its flips are sampled and checked as if it were alone.
+  claim if succeeds {
+    any injection.sample(program, run, count, seed) returned flips {
+      recording.record(program) returned run
+        and @totals.runs
+          == old @totals.runs + [totals.CountedRun { program, run, count: entry.count }]
+        and count == options.samples
+        and seed == options.seed
+        and Findings.check_flips(program: program, run: run, flips: flips) returned _
+    }
+  }
+
   line = line_name(options, entry.line_number)
   name = "{line}: {entry.file}"
   var assembly = assemble(name, read_program(options, entry))
@@ -58,6 +130,7 @@ fn Findings.add(edit self, options: Options, entry: Entry) {
 
 fn Findings.check_flips(edit self, line: Str, program: Program, run: Run, flips: [Flip]) {
   proved require every flip in flips { flip.is_within(run) }
+  claim (@refutation is none) == (old @refutation is none and all_pass(flips, program, run))
 
   trials = injection.try_all(program, run, flips)
   @flips.add(trials)
@@ -67,6 +140,32 @@ fn Findings.check_flips(edit self, line: Str, program: Program, run: Run, flips:
 }
 
 fn Findings.print_report(self, options: Options) {
+  // The registers are chosen by their vulnerable bit-cycles in all the runs, within the user's
+  // limit.
+  claim before shielding.choose(scores, limit) {
+    limit == options.protect and totals.are_scores_of(scores, @totals.runs)
+  }
+
+  // The report is given those times and that choice.
+  claim before report.register_table(exposures, shielded, length) {
+    shielding.choose returned shielded
+      and exposures == @totals.exposures
+      and length == @totals.length
+  }
+
+  claim before report.bit_table(exposures) { exposures == @totals.exposures }
+  claim before report.shield_summary(scores, shielded) {
+    shielding.choose(scores) returned shielded
+  }
+
+  claim before report.coverage_by_line(lines, shielded) {
+    lines == @lines and shielding.choose returned shielded
+  }
+
+  // A refutation is passed on.
+  claim if succeeds { @refutation is none }
+  claim if print never failed and @refutation is not none { fails Failure.refuted(_) }
+
   scores = @totals.exposures.map(register => register.score())
   shielded = shielding.choose(scores, options.protect)
   print(@summaries)

@@ -33,6 +33,13 @@ pub spec fn total_time(runs: [CountedRun], register: Int, bit: Int) -> Int {
   runs.sum(each => each.count * vulnerable_time(each.program, each.run, register, bit, 0))
 }
 
+// Whether each register's score is the total time of its bits.
+pub spec fn are_scores_of(scores: [Int], runs: [CountedRun]) -> Bool {
+  scores.size == register_count and every register, score in scores {
+    score == range_list(0, word_bits).sum(bit => total_time(runs, register, bit))
+  }
+}
+
 pub fn Totals.new() -> Totals {
   claim result.runs.size == 0
 
