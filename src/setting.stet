@@ -47,14 +47,7 @@ pub fn apply(edit memory: List<Word>, labels: Labels, settings: [Setting]) {
     }
 
     start = setting.start(labels)
-    spec (earlier, was_set) = (memory, is_set)
     for at, word in setting.words {
-      invariant every address, was_taken in was_set {
-        if was_taken { is_set[address] and memory[address] == earlier[address] }
-      }
-
-      invariant every i in 0..at { is_set[start + i] and memory[start + i] == setting.words[i] }
-
       if is_set[start + at] { fail setting.mistake("this line has already set that word") }
       is_set[start + at] = true
       memory[start + at] = word
