@@ -3,7 +3,8 @@
 Finds which register bits mattered when, on a processor that radiation can hit. It runs your program
 once, and then walks the run backward to find the bits that could have affected an output, an
 address or a branch. It prints each register's vulnerable bit-cycles, chooses the registers to
-shield, and checks a sample of its verdicts by flipping real bits.
+shield, and checks a sample of its verdicts by flipping real bits. It can also choose one set of
+shields for a whole mission of many runs.
 
 ## Running it
 
@@ -51,6 +52,7 @@ To see when each bit mattered, trace some cycles. Here only 8 bits of r1 reach t
 | Option | What it does | Default |
 |-|-|-|
 | `-p N`, `--protect N` | Shields at most N registers | 4 |
+| `--mission` | Reads the file as a mission, as below | |
 | `--samples N` | Flips a harmless bit and a vulnerable one at each of N random moments. N is at most 1,000,000 | 100 |
 | `--seed N` | Draws other samples | 1 |
 | `--bits` | Lists the vulnerable and harmless cycles of all 512 bits | |
@@ -65,6 +67,56 @@ exits with 102 if memory runs out, and with 141 if its output is a pipe that clo
 A run takes 12 bytes of memory a cycle, a trace about 300 for each cycle in it, and a sample about
 130 bytes. Analyzing 95 million cycles took 2.5 seconds. Each sampled flip copies the data and reruns
 the rest of the program, so the default samples added 13 seconds, on four cores.
+
+## Missions
+
+With `--mission`, the file (or `-`) has a run on each line, and the shields are chosen for them all:
+
+    $ cat examples/surface.txt
+    ; one hour on the surface
+    telemetry.asm x50
+    telemetry.asm x10 readings=0xfff,0xffe   ; at noon
+    crc.asm x40
+    crc.asm length=2 command=0x47,0x4f
+    $ ./mattered --mission examples/surface.txt
+    Line 2 (telemetry.asm x50): The run took 114 cycles and gave 10 outputs: 125 129 146 164 176 159 138 121 ...
+    Line 3 (telemetry.asm x10): The run took 110 cycles and gave 10 outputs: 255 255 146 164 176 159 138 121 ...
+    Line 4 (crc.asm x40): The run took 203 cycles and gave 1 output: 15941
+    Line 5 (crc.asm x1): The run took 108 cycles and gave 1 output: 12415
+    The mission takes 15,028 cycles.
+    ...
+    Protect r7, r8, r11, r1. That covers 939,520 of 1,523,750 vulnerable bit-cycles (61.6%).
+    Line 2: 32.9% covered.
+    Line 3: 31.6% covered.
+    Line 4: 80.4% covered.
+    Line 5: 82.2% covered.
+
+    Checked by flipping one bit in each of 796 reruns:
+    ...
+
+Comments, blank lines and line endings are as in a program. Spaces or tabs separate a line's fields:
+
+1. A program's file, relative to the mission's folder, or for `-`, to the current one. It may be
+   outside that folder, so a mission can name any file that you can read.
+2. Optionally `xN`, how many times the run happens, from 1 to 1,000,000,000. It's emulated once.
+3. Any settings, as `label=1,2`. Each replaces words of data before the run, from that label on, with
+   numbers that are written as in a program. The label has to name data, and the numbers have to fit
+   before the next labeled `.word` or `.space`, or the data's end. A line can't set a word twice.
+
+Every run starts afresh. A mission has at least one, and its length, the sum of each run's cycles
+times its count, is at most 1,000,000,000,000,000.
+
+The table of registers, `--bits` and the choice count each run as often as it happens. After the
+choice comes the share of each run's own vulnerable bit-cycles that it covers. `--outputs`,
+`--max-cycles`, `--samples` and `--seed` apply to each line's run as if it were alone, and the last
+table adds up all the flips. `--trace` needs a mission of one run, with any count.
+
+The exit codes are as above, and a mission that breaks these rules exits with 1. An error about a
+line begins with the mission's file and line, as in `m.txt:2:`.
+
+A mission needs the memory of its largest run, and a few hundred bytes for each line. Eight runs of
+up to 96 million cycles took 1.6 GB, as one does. Nothing is printed until the last run has ended, so
+with `--outputs`, the text of all the outputs is held until then too.
 
 ## The processor
 
@@ -160,6 +212,23 @@ calls that return, so they don't rule out a panic or running out of memory.
   copies, `halt` jumps to where the program stops, and an operation gives the same result when it's
   rewritten, as `xor r1, r1, r1` and `and r1, 0xff, r2` are (src/assembler.stet). Reading the text
   is only tested.
+- **A mission's times are the sums of its runs'.** Each bit's vulnerable time is the sum of each run's
+  count times that bit's time in the run alone, and its harmless time is the rest of the mission's
+  length. A run is refused for that length exactly when it would pass the limit (`Totals` in
+  src/totals.stet).
+- **A mission's report is of all its lines.** Each line that was read adds one real run, with its
+  count. That run starts from a newly assembled program and the line's settings. The registers are
+  chosen as above, by their totals, and each line's share is made from its own run's scores. Reading
+  the mission, finding its files, and the shares and other text of the report are only tested
+  (src/mission_command.stet).
+- **Settings change just their words.** If a line's settings are accepted, each one's numbers are all
+  in the data, within the words that were found for its label, and every other word is as declared
+  (`apply` in src/setting.stet). Finding those words, and which settings are refused, are only tested.
+- **A bad mission gets no report, and a good one is checked.** Nothing is printed until every line's
+  program has been assembled, has taken its settings, and has run to its end within the limits. If one
+  of those fails, the command exits with 1. Each run's flips are sampled as if it were alone, and the
+  command only succeeds if none that was marked harmless does harm. Adding up the flips, and the line
+  that's named, are only tested.
 
 ## What's only tested
 
@@ -177,6 +246,8 @@ calls that return, so they don't rule out a panic or running out of memory.
   memory.
 - The text of the report. Its times, scores and choice are compared with a count of every bit in
   every cycle of generated programs.
+- That a setting does what writing its numbers into the source would. Generated missions are compared
+  with their programs run alone in that way, in every bit's times, the choice and each line's share.
 - That ties go to the lower register, and how many samples are drawn and from where.
 
 ## What's checked as it runs

@@ -26,6 +26,21 @@ expect_text out '10 outputs: 125 129 146 164 176 159 138 121 176 29885'
 expect_exit 0 "$PROGRAM" - < "$examples/sieve.asm"
 expect_text out '1 output: 78498'
 
+# The mission in README.md runs as shown. In what's shown, a line of three dots stands for any lines.
+sed -n '/^    \$ cat examples\/surface.txt/,/^[^ ]/p' "$examples/../README.md" |
+  sed -n 's/^    //p' | grep -v -e '^\$ ' -e '^\.\.\.$' > shown
+expect_text shown 'The mission takes'
+expect_exit 0 "$PROGRAM" --mission "$examples/surface.txt"
+cat "$examples/surface.txt" out | grep -xF -f shown | diff shown -
+
+# A mission's programs may be outside its folder, by any route.
+mkdir fly
+echo 'out 7' > seven.asm
+ln -s ../seven.asm fly/link.asm
+printf '%s\n' ../seven.asm ./../seven.asm link.asm > fly/m.txt
+expect_exit 0 "$PROGRAM" --mission fly/m.txt
+expect_text out 'The mission takes 3 cycles.'
+
 echo 'spin: jmp spin' > spin.asm
 expect_exit 1 "$PROGRAM" spin.asm --max-cycles 1000
 expect_text err 'spin.asm:1: still running after 1,000 cycles'
