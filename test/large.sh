@@ -23,7 +23,13 @@ expect_text out 'The run took 100,000,000 cycles and gave 1 output: 255'
 complete_bits=$(awk '/^r[0-9]/ && NF == 4 && $3 + $4 == 100000000 { n++ } END { print n }' out)
 [ "$complete_bits" = 512 ] || { echo "only $complete_bits bits have times that add up"; exit 1; }
 
-# One cycle more is refused.
+# The longest mission, made of the longest runs.
+printf 'long.asm x9999999\nlong.asm\n' > long.txt
+"$PROGRAM" --mission long.txt --samples 0 > out
+expect_text out 'The mission takes 1,000,000,000,000,000 cycles.'
+expect_text out 'Line 2: 100.0% covered.'
+
+# A run of one cycle more is refused.
 echo halt >> long.asm
 code=0
 "$PROGRAM" long.asm > out 2> err || code=$?
@@ -39,3 +45,13 @@ expect_text out '1 output: 500000'
 printf 'and r2, r1, 0x0f\nout r2\n' > short.asm
 "$PROGRAM" short.asm --samples 1000000 > out
 expect_text out 'each of 2,000,000 reruns'
+
+# A mission of many lines, and a line with a setting of a million words.
+printf 't: .space 1000000\nload r1, [t+999999]\nout r1\n' > table.asm
+awk 'BEGIN {
+  for (i = 0; i < 10000; i++) print "short.asm x1000000000"
+  printf "table.asm t=1"; for (i = 2; i <= 1000000; i++) printf ",%d", i; print ""
+}' > many.txt
+"$PROGRAM" --mission many.txt > out
+expect_text out 'Line 10001 (table.asm x1): The run took 2 cycles and gave 1 output: 1000000'
+expect_text out 'The mission takes 20,000,000,000,002 cycles.'
