@@ -114,9 +114,9 @@ table adds up all the flips. `--trace` needs a mission of one run, with any coun
 The exit codes are as above, and a mission that breaks these rules exits with 1. An error about a
 line begins with the mission's file and line, as in `m.txt:2:`.
 
-A mission needs the memory of its largest run, and a few hundred bytes for each line. Eight runs of
-up to 96 million cycles took 1.6 GB, as one does. Nothing is printed until the last run has ended, so
-with `--outputs`, the text of all the outputs is held until then too.
+A mission needs the memory of its largest run, and for each line, a few hundred bytes and its
+settings. Eight runs of up to 96 million cycles took 1.6 GB, about as much as one. Nothing is printed
+until the last run has ended, so with `--outputs`, the text of all the outputs is held until then too.
 
 ## The processor
 
