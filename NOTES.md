@@ -1,13 +1,12 @@
 # Notes
 
 ## Open questions
-- Should a mission's programs have to stay inside its folder? I took "relative to the mission file's folder" to allow `../lib/crc.asm`, links and absolute paths. So a mission can name any file that its user can read, and an error may quote a line of that file.
-- With `--outputs`, may a mission hold the outputs of all its runs in memory? I let it, since each run is emulated once, and nothing may be printed until the last one has succeeded. So a mission with many millions of outputs to list needs more than the memory of one run.
+- May `--cover` leave out a register that scores higher than one that it chooses? I took it that it may not, since rule 3 must always hold, and so comes before "as few shields as you can". In a mission, that can cost shields. If a frequent run uses r1 for 75% of its vulnerable bit-cycles and r2 for the rest, and a rare run uses only r3, then r1 and r3 would meet `--cover 75`. But r2 scores higher than r3, so all three are chosen. For one program, the two never clash.
 
 ## Rules that must always hold
 1. Flipping a bit at a moment marked harmless never changes the run's output.
 2. For every bit, vulnerable and harmless time add up exactly to the run's length.
-3. No unprotected register has a higher score than a chosen one, and no more are chosen than I can afford.
+3. No unprotected register has a higher score than a chosen one, and no more are chosen than I can afford. With `--cover`, I can afford all sixteen.
 4. A value that's overwritten before it's used, and a bit that a mask removes, count as harmless.
 5. The check really flips bits, and tells me if a flip that was marked harmless did harm.
 6. A program that's malformed, crashes or never stops gets an error, and never a report.
@@ -16,6 +15,8 @@
 9. Each bit's vulnerable and harmless times in a mission are exactly the sums of each line's count times what its program gives alone, with those settings written into its source.
 10. Every rule above holds for a mission too. One that breaks its own rules gets an error, and never a report.
 11. Without `--mission`, nothing about missions changes a report.
+12. With `--cover P`, every run in the report has at least P% of its own vulnerable bit-cycles covered.
+13. Without `--cover`, nothing about it changes a report.
 
 ## Other rules
 - Only registers are hit by radiation, but a flipped bit is followed through memory.
@@ -29,10 +30,12 @@
 - A comparison of equal values needs all of their bits. Otherwise `beq` and `bne` need only the highest bit that differs, and the other branches need that bit and those above it.
 - A bit of a sum needs the lower bits that could carry into it, a bit of a product needs all lower bits, and a division needs every bit.
 - `xor` or `sub` of a register with itself doesn't read it.
-- Registers with the same score are chosen by lowest number.
+- Registers with the same score are chosen by lowest number. With `--cover`, fewer shields come first, so a higher number is chosen if that saves one. Of the smallest sets, the one with the lowest register is chosen, then the next lowest, and so on: r1 and r4 come before r2 and r3.
+- `--cover` uses the fewest shields that keep rules 3 and 12. A mission's scores are still its totals, and the "Protect" line still goes from the highest score down.
 - Samples come only from registers that the program names. A moment with no bit of one kind gives no flip of that kind.
 - A rerun has overrun if it's still running after twice the run's length plus 1,000 cycles, counted from the start of the run. It's counted under the first thing that goes wrong.
 - The same program and options always give the same report. Percentages round down.
+- A mission may name any file that I can read, so an error may quote a line of that file.
 - A mission's fields are all read before any of its programs is, so a field that's badly written is reported first. After that, the first line that fails decides the error and the exit code.
 - A mission "of one run", for `--trace`, has one line with a run, whatever its count. A mission with none exits with 1, even with `--trace`.
 - In a mission, a program's own error names its file as the mission wrote it. A program called `-` is a file, and not standard input.
