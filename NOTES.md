@@ -32,6 +32,7 @@
 - `xor` or `sub` of a register with itself doesn't read it.
 - Registers with the same score are chosen by lowest number. With `--cover`, fewer shields come first, so a higher number is chosen if that saves one. Of the smallest sets, the one with the lowest register is chosen, then the next lowest, and so on: r1 and r4 come before r2 and r3.
 - `--cover` uses the fewest shields that keep rules 3 and 12. A mission's scores are still its totals, and the "Protect" line still goes from the highest score down.
+- An option whose own value is bad is reported before a clash of options, so the error for `--cover 50 -p -1` names `--protect`.
 - Samples come only from registers that the program names. A moment with no bit of one kind gives no flip of that kind.
 - A rerun has overrun if it's still running after twice the run's length plus 1,000 cycles, counted from the start of the run. It's counted under the first thing that goes wrong.
 - The same program and options always give the same report. Percentages round down.

@@ -7,6 +7,7 @@ import cli
 import io
 import system
 import ./assembler { Assembly }
+import ./cover { Percent }
 import ./exposure
 import ./injection { Flip, Trial }
 import ./machine { Program }
@@ -20,6 +21,7 @@ import ./totals { Totals }
 
 part mission_command
 
+const default_shields = 4
 const max_samples = 1_000_000
 
 type Count = Int where it >= 0, "can't be negative"
@@ -29,7 +31,8 @@ type SampleCount = Int where 0 <= it <= max_samples
 data Options {
   program: cli.FileOrDash,
   mission: Bool,  // the file is a mission, with a run on each line: PROGRAM [xN] [LABEL=1,2]...
-  protect: Count = 4,  // how many registers can be shielded
+  protect: Count?,  // how many registers can be shielded (4 by default)
+  cover: Percent?,  // in place of -p, use the fewest shields that cover P% of every run
   samples: SampleCount = 100,  // at how many moments to flip a harmless bit and a vulnerable one
   seed: Int = 1,  // another seed draws other samples
   bits: Bool,  // list the time of each bit
@@ -37,9 +40,11 @@ data Options {
   from: Count = 0,  // the first cycle to trace
   outputs: Bool,  // list all of the program's outputs
   max_cycles: Count = 100_000_000,  // give up on a program that runs for longer
-}
+} where protect is none or cover is none, "--cover can't be used with -p or --protect"
 
-Options is cli.Cli { program as "PROGRAM", protect as "-p --protect" }
+Options is cli.Cli {
+  program as "PROGRAM", protect as "-p --protect", cover as "--cover P"
+}
 
 // The ways that the command can fail. Each one holds the message for the user.
 type Failure =
@@ -80,6 +85,17 @@ fn run_to_end(name: Str, assembly: Assembly, max_cycles: Int) -> Run {
   }
 }
 
+// `scores` are the totals, and each of `runs` has every register's score in that run alone.
+fn choose_shields(options: Options, scores: [Int], runs: [List<Int>]) -> List<Int> {
+  // Without --cover, the choice is within the user's limit.
+  claim if options.cover is none {
+    shielding.choose(scores, options.protect else 4) returned result
+  }
+
+  if options.cover is some(percent) { return cover.choose(scores, runs, percent) }
+  shielding.choose(scores, options.protect else default_shields)
+}
+
 fn examine(options: Options) {
   // A program that's malformed, crashes or never stops gets an error, and never a report.
   claim before print(_) { recording.record returned _ }
@@ -91,22 +107,22 @@ fn examine(options: Options) {
       and any assembler.assemble(_) returned assembly { program == assembly.program }
   }
 
-  // The registers are chosen by their vulnerable bit-cycles in that run, within the user's limit.
-  claim before shielding.choose(scores, limit) {
-    limit == options.protect and any recording.record(program, _) returned run {
+  // The registers are chosen by their vulnerable bit-cycles in that run, as the user asked.
+  claim before choose_shields(given, scores, runs) {
+    given == options and runs == [scores] and any recording.record(program, _) returned run {
       exposure.are_scores_of(scores, program, run)
     }
   }
 
   // The report is given those times and that choice.
   claim before report.register_table(exposures, shielded, length) {
-    shielding.choose returned shielded and any recording.record(program, _) returned run {
+    choose_shields returned shielded and any recording.record(program, _) returned run {
       exposure.measure(program, run) returned exposures and length == run.cycles.size
     }
   }
 
   claim before report.shield_summary(scores, shielded) {
-    shielding.choose(scores) returned shielded
+    choose_shields(scores: scores) returned shielded
   }
 
   // The flips that were sampled are all checked, and a refutation is passed on.
@@ -125,7 +141,7 @@ fn examine(options: Options) {
   run = run_to_end(options.program.text(), assembly, options.max_cycles)
   exposures = exposure.measure(assembly.program, run)
   scores = exposures.map(register => register.score())
-  shielded = shielding.choose(scores, options.protect)
+  shielded = choose_shields(options, scores, [scores])
   print(report.run_summary(run, options.outputs))
   print(report.register_table(exposures, shielded, run.cycles.size))
   if options.bits { print(report.bit_table(exposures)) }

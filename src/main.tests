@@ -61,6 +61,59 @@ test "the options have the defaults that README.md gives" with scenarios {
   })
 }
 
+const five = "mov r1, 1\nmov r2, 2\nmov r3, 3\nmov r4, 4\nmov r5, 5\n"
+  + "out r1\nout r2\nout r3\nout r4\nout r5\n"
+
+const one_byte = "mov r1, 0xabcd\nshr r2, r1, 4\nand r3, r2, 0xff\nout r3\n"
+
+test "--cover takes the fewest shields that reach the share, and changes nothing else"
+    with scenarios {
+  (source, percent, count, summary) = each(
+    (five, 1, 1, "Protect r1. That covers 160 of 800 vulnerable bit-cycles (20.0%)."),
+    (five, 40, 2, "Protect r1, r2. That covers 320 of 800 vulnerable bit-cycles (40.0%)."),
+    (
+      five,
+      81,
+      5,
+      "Protect r1, r2, r3, r4, r5. That covers 800 of 800 vulnerable bit-cycles (100.0%).",
+    ),
+    (one_byte, 66, 1, "Protect r3. That covers 32 of 48 vulnerable bit-cycles (66.6%)."),
+    (one_byte, 67, 2, "Protect r3, r1. That covers 40 of 48 vulnerable bit-cycles (83.3%)."),
+    ("out 0\n", 100, 0, "No bit was ever vulnerable, so nothing needs protection."),
+  )
+  with_tool(() => {
+    command = each("- --samples 0", "- --bits --outputs --trace 3")
+    result = run_command("{command} --cover {percent}", input: source)
+    expect result.stdout.lines().has(summary)
+    expect result == run_command("{command} --protect {count}", input: source)
+  })
+}
+
+test "a share outside 1 to 100, or one with a count of shields, is a bad option" with scenarios {
+  (options, message) = each(
+    ("--cover 0", "--cover must be 1 to 100"),
+    ("--cover 101", "--cover must be 1 to 100"),
+    ("--cover -1", "--cover must be 1 to 100"),
+    ("--cover 99999999999999999999999", "--cover is out of range"),
+    ("--cover 66.6", "--cover has to be an integer"),
+    ("--cover 50%", "--cover has to be an integer"),
+    ("--cover", "--cover needs a value after it: P"),
+    ("--cover 50 --protect 4", "--cover can't be used with -p or --protect"),
+    ("-p 0 --cover 50 --mission", "--cover can't be used with -p or --protect"),
+  )
+  with_tool(() => {
+    expect run_command("nibble {options}") == refused(2, "{message} (see --help)")
+  })
+}
+
+test "the help gives --cover, and the default that it replaces" with scenarios {
+  with_tool(() => {
+    lines = report_lines("--help")
+    expect lines.has("-p, --protect N how many registers can be shielded (4 by default)")
+    expect lines.any(line => line.starts_with("--cover P ") and line.ends_with("(1 to 100)"))
+  })
+}
+
 test "--bits lists both times for every bit" with scenarios {
   with_tool(() => {
     rows = report_lines("nibble --bits")

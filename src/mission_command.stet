@@ -140,26 +140,26 @@ fn Findings.check_flips(edit self, line: Str, program: Program, run: Run, flips:
 }
 
 fn Findings.print_report(self, options: Options) {
-  // The registers are chosen by their vulnerable bit-cycles in all the runs, within the user's
-  // limit.
-  claim before shielding.choose(scores, limit) {
-    limit == options.protect and totals.are_scores_of(scores, @totals.runs)
+  // The registers are chosen by their vulnerable bit-cycles in all the runs and in each line's, as
+  // the user asked.
+  claim before choose_shields(given, scores, runs) {
+    given == options
+      and totals.are_scores_of(scores, @totals.runs)
+      and runs == @lines.map(line => line.scores)
   }
 
   // The report is given those times and that choice.
   claim before report.register_table(exposures, shielded, length) {
-    shielding.choose returned shielded
-      and exposures == @totals.exposures
-      and length == @totals.length
+    choose_shields returned shielded and exposures == @totals.exposures and length == @totals.length
   }
 
   claim before report.bit_table(exposures) { exposures == @totals.exposures }
   claim before report.shield_summary(scores, shielded) {
-    shielding.choose(scores) returned shielded
+    choose_shields(scores: scores) returned shielded
   }
 
   claim before report.coverage_by_line(lines, shielded) {
-    lines == @lines and shielding.choose returned shielded
+    lines == @lines and choose_shields returned shielded
   }
 
   // A refutation is passed on.
@@ -167,7 +167,7 @@ fn Findings.print_report(self, options: Options) {
   claim if print never failed and @refutation is not none { fails Failure.refuted(_) }
 
   scores = @totals.exposures.map(register => register.score())
-  shielded = shielding.choose(scores, options.protect)
+  shielded = choose_shields(options, scores, @lines.map(line => line.scores))
   print(@summaries)
   print(report.mission_length(@totals.length))
   print(report.register_table(@totals.exposures, shielded, @totals.length))

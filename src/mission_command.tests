@@ -18,6 +18,9 @@ const programs: List<(Text, Text)> = [
     "value: .word 0xabcd\nmask: .word 0xff\nload r1, [value]\nload r2, [mask]\n"
       + "and r3, r1, r2\nstore 0, [mask]\nout r3\n",
   ),
+  ("often.asm", "mov r1, 7\nmov r2, 9\nout r2\nout r1\n"),
+  ("rare.asm", "v: .word 1\nload r3, [v]\nout r3\n"),
+  ("nothing.asm", "out 0\n"),
   ("fly/word.asm", "out 1\n"),
   ("fly/lib/idle.asm", "halt\n"),
 ]
@@ -81,6 +84,29 @@ test "a run with nothing vulnerable says so, unless they all have nothing" with 
     expect lines[2] == "The mission takes 1 cycle."
     expect lines.has("No bit was ever vulnerable, so nothing needs protection.")
     expect not lines[2..].any(line => line.starts_with("Line"))
+  })
+}
+
+test "--cover covers every line's run, however rare" with scenarios {
+  with_programs(() => {
+    text = "often.asm x100\nrare.asm v=5\nnothing.asm x3\n"
+    result = run_mission(text, "--cover 80 --samples 0")
+    expect lines_of(result).last_items(6)[..4] == [
+      "Protect r1, r2, r3. That covers 12,832 of 12,832 vulnerable bit-cycles (100.0%).",
+      "Line 1: 100.0% covered.",
+      "Line 2: 100.0% covered.",
+      "Line 3: nothing vulnerable.",
+    ]
+    expect result == run_mission(text, "-p 3 --samples 0")
+  })
+}
+
+test "--cover leaves out a register that no run needs, unless it outscores a chosen one"
+    with scenarios {
+  (count, protected) = each((1, "r1, r3"), (2, "r1, r2, r3"))
+  with_programs(() => {
+    expect run_mission("often.asm x{count}\nrare.asm", "--cover 75").stdout
+      .contains("\nProtect {protected}. ")
   })
 }
 
@@ -312,5 +338,33 @@ test "a mission adds up what its programs give alone, with the settings in their
       tenths = 1000 * chosen.sum(register => own[register]) / own.sum()
       expect lines[protect_at + 1 + at] == "Line {at + 1}: {tenths / 10}.{tenths % 10}% covered."
     }
+  })
+}
+
+// Returns each line's share, in whole percents.
+fn whole_shares(result: CommandResult) -> List<Int> {
+  lines_of(result).filter_map(line => {
+    ["Line", _, share, "covered."] = line.words().list() else return none
+    share.cut('.').0.to_int()
+  })
+}
+
+type DrawnPrograms = List<(Int, mission.RunCount)> where 1 <= it.size <= 3
+
+test "--cover meets the share in each line, and any lower count of shields misses it" (
+  runs: DrawnPrograms,
+  percent: Percent,
+) with scenarios {
+  with_programs(() => {
+    var text = ""
+    for at, (seed, count) in runs {
+      write_file("{at}.asm", samples.generated(seed).source)
+      text.add("{at}.asm x{count}\n")
+    }
+
+    result = run_mission(text, "--samples 0 --cover {percent}")
+    expect whole_shares(result).count(share => share >= percent) == runs.size
+    fewer = lines_of(result).count(line => line.ends_with(" protect")) - 1
+    expect whole_shares(run_mission(text, "--samples 0 -p {fewer}")).any(share => share < percent)
   })
 }
