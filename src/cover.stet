@@ -13,11 +13,17 @@ const all_registers: RegisterSet = 0xffff
 // score, from the highest score down. Each of `runs` has every register's score in that run alone.
 pub fn choose(scores: [Int], runs: [List<Int>], percent: Percent) -> List<Int> {
   // Tied registers may matter to different runs, so it isn't enough to go down the ranking.
-  var best = all_registers
+  var best = all_registers, hard_runs = List<Int>()
   for set in reverse 0..all_registers {
     if set.count_ones() >= best.count_ones() or not has_top_scores(set, scores) { continue }
     registers = registers_in(set)
-    if runs.all(run => covers(registers, run, percent)) { best = set }
+
+    // A run that one set missed is tried first, or each set could cost a pass over a long mission.
+    if hard_runs.any(at => not covers(registers, runs[at], percent)) { continue }
+    match runs.find_where(run => not covers(registers, run, percent)) {
+      some(at) => hard_runs.push(at)
+      none => best = set
+    }
   }
 
   registers_in(best).sorted_by(register => -scores[register])

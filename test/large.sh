@@ -55,3 +55,13 @@ awk 'BEGIN {
 "$PROGRAM" --mission many.txt > out
 expect_text out 'Line 10001 (table.asm x1): The run took 2 cycles and gave 1 output: 1000000'
 expect_text out 'The mission takes 20,000,000,000,002 cycles.'
+
+# The most sets for --cover to try: all sixteen registers tie, and only the last lines need them all.
+for register in 0 1 2 3 4 5 6 7 8 9 10 11 12 13 14 15; do
+  printf 'mov r%s, 1\nout r%s\n' "$register" "$register" >> all.asm
+  echo "out r$register" > "r$register.asm"
+  echo "r$register.asm" >> rare.txt
+done
+awk 'BEGIN { for (i = 0; i < 10000; i++) print "all.asm x1000000000" }' | cat - rare.txt > tied.txt
+"$PROGRAM" --mission tied.txt --cover 1 --samples 0 > out
+expect_text out 'r14, r15. That covers 5,120,000,000,000,512 of 5,120,000,000,000,512 '
