@@ -92,6 +92,11 @@ fn choose_shields(options: Options, scores: [Int], runs: [List<Int>]) -> List<In
     shielding.choose(scores, options.protect else 4) returned result
   }
 
+  // With it, every run has that share covered.
+  claim if options.cover is some(percent) {
+    cover.choose(scores, runs, percent) returned result and cover.all_covered(runs, result, percent)
+  }
+
   if options.cover is some(percent) { return cover.choose(scores, runs, percent) }
   shielding.choose(scores, options.protect else default_shields)
 }
