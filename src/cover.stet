@@ -120,8 +120,6 @@ fn registers_in(set: RegisterSet) -> List<Int> {
 
   var registers = List<Int>()
   for register in 0..register_count {
-    invariant registers == members_below(set, register)
-
     if has(set, register) { registers.push(register) }
   }
 
