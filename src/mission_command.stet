@@ -145,7 +145,7 @@ fn Findings.print_report(self, options: Options) {
   claim before choose_shields(given, scores, runs) {
     given == options
       and totals.are_scores_of(scores, @totals.runs)
-      and runs == @lines.map(line => line.scores)
+      and (options.cover is none or runs == @lines.map(line => line.scores))
   }
 
   // The report is given those times and that choice.
@@ -167,7 +167,10 @@ fn Findings.print_report(self, options: Options) {
   claim if print never failed and @refutation is not none { fails Failure.refuted(_) }
 
   scores = @totals.exposures.map(register => register.score())
-  shielded = choose_shields(options, scores, @lines.map(line => line.scores))
+
+  // Only --cover needs this copy, which is large for a mission of many lines.
+  runs: List<List<Int>> = if options.cover is none { [] } else { @lines.map(line => line.scores) }
+  shielded = choose_shields(options, scores, runs)
   print(@summaries)
   print(report.mission_length(@totals.length))
   print(report.register_table(@totals.exposures, shielded, @totals.length))
