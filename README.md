@@ -52,6 +52,7 @@ To see when each bit mattered, trace some cycles. Here only 8 bits of r1 reach t
 | Option | What it does | Default |
 |-|-|-|
 | `-p N`, `--protect N` | Shields at most N registers | 4 |
+| `--cover P` | In place of `--protect`, uses the fewest shields that cover P% of every run, as below | |
 | `--mission` | Reads the file as a mission, as below | |
 | `--samples N` | Flips a harmless bit and a vulnerable one at each of N random moments. N is at most 1,000,000 | 100 |
 | `--seed N` | Draws other samples | 1 |
@@ -117,6 +118,29 @@ line begins with the mission's file and line, as in `m.txt:2:`.
 A mission needs the memory of its largest run, and for each line, a few hundred bytes and its
 settings. Eight runs of up to 96 million cycles took 1.6 GB, about as much as one. Nothing is printed
 until the last run has ended, so with `--outputs`, the text of all the outputs is held until then too.
+
+## Covering a share
+
+`--cover P` uses as few shields as it can, up to all sixteen, to cover at least P% of each run's own
+vulnerable bit-cycles. In a mission, that's every line's run, whatever its count:
+
+    $ ./mattered --mission examples/surface.txt --cover 60
+    ...
+    Protect r7, r8, r11, r1, r2, r9, r3. That covers 1,314,120 of 1,523,750 vulnerable bit-cycles (86.2%).
+    Line 2: 73.4% covered.
+    Line 3: 74.4% covered.
+    Line 4: 94.4% covered.
+    Line 5: 96.6% covered.
+    ...
+
+P is a whole number from 1 to 100. Any other P is a bad option, and so is `--cover` with `-p` or
+`--protect`. Exactly P% is enough, so 66.6% meets `--cover 66` and not `--cover 67`. A run with nothing
+vulnerable is always covered. The rest of the report is as it would be without the option.
+
+As always, no unprotected register has a higher score than a chosen one. So if a rare run needs a
+register with a low total, all those above it are shielded too, even if every run could reach its
+share without them. Among registers with the same score, it takes the fewest that will do, and then
+the lowest numbers.
 
 ## The processor
 
@@ -192,11 +216,15 @@ calls that return, so they don't rule out a panic or running out of memory.
   before which the walk marks it vulnerable, and its harmless time is the rest of the run
   (`measure` in src/exposure.stet).
 - **The best registers are chosen.** The command chooses by each register's total of those
-  vulnerable times. No unprotected register scores higher than a chosen one, and no more are chosen
-  than `--protect` allows. No shield goes to a register that scores 0, and none is left over while a
-  register with a score goes without. The table of registers and the "Protect" line are made from
-  those times and that choice, but their text is only tested (`choose` in src/shielding.stet, and
-  `examine` in src/main.stet).
+  vulnerable times. No unprotected register scores higher than a chosen one. Without `--cover`, no
+  more are chosen than `--protect` allows, no shield goes to a register that scores 0, and none is
+  left over while a register with a score goes without. The table of registers and the "Protect" line
+  are made from those times and that choice, but their text is only tested (`choose` in
+  src/shielding.stet, and `examine` in src/main.stet).
+- **`--cover P` covers every run.** The chosen registers hold at least P% of the vulnerable bit-cycles
+  of the program's run, or of each line's run in a mission. No smaller set does that without leaving
+  out a register that scores higher than one in it (`choose` in src/cover.stet, and `choose_shields`
+  in src/main.stet). Reading the option, and which of several smallest sets is chosen, are only tested.
 - **The check really flips bits.** Each sample carries the walk's verdict on its bit. It counts as
   unchanged exactly when the program, with just that bit flipped, gives the recorded outputs and
   stops within twice the run's length plus 1,000 cycles (`sample` and `try_all` in
@@ -218,7 +246,7 @@ calls that return, so they don't rule out a panic or running out of memory.
   src/totals.stet).
 - **A mission's report is of all its lines.** Each line that was read adds one real run, with its
   count. That run starts from a newly assembled program and the line's settings. The registers are
-  chosen as above, by their totals, and each line's share is made from its own run's scores. Reading
+  chosen as above, with their totals as their scores, and each line's share is made from its own run's scores. Reading
   the mission, finding its files, and the shares and other text of the report are only tested
   (src/mission_command.stet).
 - **Settings change just their words.** If a line's settings are accepted, each one's numbers are all
@@ -248,7 +276,8 @@ calls that return, so they don't rule out a panic or running out of memory.
   every cycle of generated programs.
 - That a setting does what writing its numbers into the source would. Generated missions are compared
   with their programs run alone in that way, in every bit's times, the choice and each line's share.
-- That ties go to the lower register, and how many samples are drawn and from where.
+- That ties go to the lower register, unless another saves a shield with `--cover`, and how many
+  samples are drawn and from where.
 
 ## What's checked as it runs
 

@@ -33,6 +33,13 @@ expect_text shown 'The mission takes'
 expect_exit 0 "$PROGRAM" --mission "$examples/surface.txt"
 cat "$examples/surface.txt" out | grep -xF -f shown | diff shown -
 
+# So does its example of --cover.
+sed -n '/^    \$ .* --cover 60$/,/^[^ ]/p' "$examples/../README.md" |
+  sed -n 's/^    //p' | grep -v -e '^\$ ' -e '^\.\.\.$' > shown
+expect_text shown 'Protect'
+expect_exit 0 "$PROGRAM" --mission "$examples/surface.txt" --cover 60
+grep -xF -f shown out | diff shown -
+
 # A mission's programs may be outside its folder, by any route.
 mkdir fly
 echo 'out 7' > seven.asm
