@@ -29,6 +29,10 @@ printf 'long.asm x9999999\nlong.asm\n' > long.txt
 expect_text out 'The mission takes 1,000,000,000,000,000 cycles.'
 expect_text out 'Line 2: 100.0% covered.'
 
+# It takes r1, r2 and the few bit-cycles of r3 to cover all of it.
+"$PROGRAM" --mission long.txt --samples 0 --cover 100 > out
+expect_text out 'Protect r1, r2, r3. '
+
 # A run of one cycle more is refused.
 echo halt >> long.asm
 code=0
