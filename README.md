@@ -200,6 +200,11 @@ for one in the code, with no warning.
 The proofs are about the processor as src/machine.stet and src/alu.stet define it. They cover the
 calls that return, so they don't rule out a panic or running out of memory.
 
+The rules below start from the program, mission and options as they were read, and end with the
+times and the choice that the report is given. Reading those inputs, finding a mission's files and
+writing the report, with its percentages, are only tested. It's also only tested that valid input
+gets a report and not an error.
+
 - **The recorded run is the real one.** Its cycles and outputs are those that the program gives,
   from its start until it stops. A program is only said to crash in the cycle in which it does, and
   to run too long if it reaches the limit without a crash (`record` in src/recording.stet).
@@ -212,51 +217,47 @@ calls that return, so they don't rule out a panic or running out of memory.
   with a mask on the right, the bits that every such mask removes are harmless
   (`overwritten_value_is_harmless` and `masked_bits_are_harmless`). Following that back through
   other registers, shifts and memory is only tested.
-- **The times add up, and are the verdicts' times.** A bit's vulnerable time is the number of cycles
-  before which the walk marks it vulnerable, and its harmless time is the rest of the run
-  (`measure` in src/exposure.stet).
-- **The best registers are chosen.** The command chooses by each register's total of those
-  vulnerable times. No unprotected register scores higher than a chosen one. Without `--cover`, no
-  more are chosen than `--protect` allows, no shield goes to a register that scores 0, and none is
-  left over while a register with a score goes without. The table of registers and the "Protect" line
-  are made from those times and that choice, but their text is only tested (`choose` in
-  src/shielding.stet, and `examine` in src/main.stet).
+- **The times add up.** A bit's vulnerable time is the number of cycles before which the walk marks it
+  vulnerable, and its harmless time is the rest of the run (`measure` in src/exposure.stet).
+- **The best registers are chosen.** A register's score is the total of its bits' vulnerable times, and
+  no unprotected register scores higher than a chosen one. Without `--cover`, as many are chosen as
+  `--protect` allows, except that a register that scores 0 never is (`choose` in src/shielding.stet,
+  and `examine` in src/main.stet).
 - **`--cover P` covers every run.** The chosen registers hold at least P% of the vulnerable bit-cycles
-  of the program's run, or of each line's run in a mission. No smaller set does that without leaving
-  out a register that scores higher than one in it (`choose` in src/cover.stet, and `choose_shields`
-  in src/main.stet). Reading the option, and which of several smallest sets is chosen, are only tested.
-- **The check really flips bits.** Each sample carries the walk's verdict on its bit. It counts as
-  unchanged exactly when the program, with just that bit flipped, gives the recorded outputs and
-  stops within twice the run's length plus 1,000 cycles (`sample` and `try_all` in
-  src/injection.stet). If a flip marked harmless isn't unchanged, the command exits with 4, or with
-  another error if it couldn't write the report. Drawing the samples, and telling the three kinds of
-  harm apart, are only tested.
-- **A bad program gets no report.** Nothing of the report is printed until the program has been
-  assembled and has run to its end. If either fails, the command exits with 1.
+  of the program's run, or of each line's run in a mission. No smaller set of the highest-scoring
+  registers does that, though in a mission some other smaller set may (`choose` in src/cover.stet, and
+  `choose_shields` in src/main.stet). Which of several equally small sets is chosen is only tested.
+- **The check really flips bits.** Each sampled flip is marked harmless or vulnerable as the walk marked
+  its bit. It counts as unchanged exactly when the program, with just that bit flipped, gives the
+  recorded outputs and stops within twice the run's length plus 1,000 cycles (`sample` and `try_all` in
+  src/injection.stet). If a flip marked harmless does harm, the command exits with 4, or with another
+  error if it couldn't write the report. That any flips are drawn, how many and from where, is only
+  tested. So is telling the three kinds of harm apart.
+- **A program that crashes, runs too long or doesn't assemble gets no report.** Nothing of the report
+  is printed, and the command exits with 1. That the assembler refuses every malformed program is only
+  tested.
 - **Too many samples get no report.** The command never starts on a program with more than
   1,000,000 samples to draw (`main` in src/main.stet). That it allows up to that many, and its error
   for more, are only tested.
 - **The assembler's rewrites keep an instruction's meaning,** whatever the registers hold. `mov`
   copies, `halt` jumps to where the program stops, and an operation gives the same result when it's
-  rewritten, as `xor r1, r1, r1` and `and r1, 0xff, r2` are (src/assembler.stet). Reading the text
-  is only tested.
+  rewritten, as `xor r1, r1, r1` and `and r1, 0xff, r2` are (src/assembler.stet).
 - **A mission's times are the sums of its runs'.** Each bit's vulnerable time is the sum of each run's
   count times that bit's time in the run alone, and its harmless time is the rest of the mission's
-  length. A run is refused for that length exactly when it would pass the limit (`Totals` in
-  src/totals.stet).
-- **A mission's report is of all its lines.** Each line that was read adds one real run, with its
-  count. That run starts from a newly assembled program and the line's settings. The registers are
-  chosen as above, with their totals as their scores, and each line's share is made from its own run's scores. Reading
-  the mission, finding its files, and the shares and other text of the report are only tested
-  (src/mission_command.stet).
+  length. A mission is refused as too long exactly when it passes 1,000,000,000,000,000 cycles
+  (`Totals` in src/totals.stet).
+- **Every mission line that was read is counted.** Each adds one real run, with its count, from a newly
+  assembled program and the line's settings. The registers are chosen as above, with their totals as
+  their scores (src/mission_command.stet). That no line is skipped or misread is only tested.
 - **Settings change just their words.** If a line's settings are accepted, each one's numbers are all
   in the data, within the words that were found for its label, and every other word is as declared
   (`apply` in src/setting.stet). Finding those words, and which settings are refused, are only tested.
-- **A bad mission gets no report, and a good one is checked.** Nothing is printed until every line's
-  program has been assembled, has taken its settings, and has run to its end within the limits. If one
-  of those fails, the command exits with 1. Each run's flips are sampled as if it were alone, and the
-  command only succeeds if none that was marked harmless does harm. Adding up the flips, and the line
-  that's named, are only tested.
+- **A mission with a line that fails gets no report.** Nothing is printed until every line has been run.
+  If a line's program doesn't assemble, crashes or runs too long, a setting is refused, or the mission
+  is too long, the command exits with 1. That every badly written line is refused is only tested.
+- **Each of a mission's runs is checked.** Its flips are sampled as if it were alone, and the command
+  only succeeds if none that was marked harmless does harm. Adding up the flips, and which line the
+  error names, are only tested.
 
 ## What's only tested
 
@@ -276,8 +277,7 @@ calls that return, so they don't rule out a panic or running out of memory.
   every cycle of generated programs.
 - That a setting does what writing its numbers into the source would. Generated missions are compared
   with their programs run alone in that way, in every bit's times, the choice and each line's share.
-- That ties go to the lower register, unless another saves a shield with `--cover`, and how many
-  samples are drawn and from where.
+- That ties go to the lower register, unless another saves a shield with `--cover`.
 
 ## What's checked as it runs
 
