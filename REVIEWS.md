@@ -48,3 +48,43 @@ They behave as written. They're here because they can still hurt a user.
   `and r3, r1, r2`, it chooses r3.
 - `--trace` has no limit. Tracing 5 million cycles took 1.7 GB, so all of the longest default run would
   take about 30 GB. I didn't run that.
+
+## 2027-01-09, second review, at 559e0f7
+
+I found no bug. I looked where the review above didn't, and its questions are still open.
+
+### What I tried, on the built tool
+- Whether too much is marked vulnerable. For 3,000 generated programs, the traced masks matched a
+  separate walk that takes a bit at a time by NOTES.md's rules, in windows of `--from` and `--trace`.
+- The table of flips. For 200 of those programs I worked out every possible flip's outcome. With
+  100,000 samples each, the counts of all four outcomes were as an even draw would give.
+- Large text: a report of 5.3 GB from `--outputs` (51 s, 7.6 GB of memory), a `.word` line of 16,777,216
+  numbers, a million labels on one line, and 500,000 settings on one line (each about a second or less).
+- Long missions: 100,000 lines with `--cover` and the default samples (54 s), and 12,870 lines that tie
+  all sixteen registers, one for each set of eight (3 s, and the right 9 or 12 shields).
+- Closed, read-only, slow and non-blocking streams, a terminal as input, and a limit on file size.
+  One, two and four cores gave the same report.
+- Missions in folders with odd names, such as `-`, `~`, a newline or bad UTF-8, and repeated options.
+
+### For the owner to decide
+Each of these exits with 0, and gives no warning. README.md or NOTES.md already allows the first three.
+
+1. **`--cover P` can cover much less than P% of the bits that really matter.** It's a share of the
+   upper bound. For `mov r1, 0x1234 / mov r4, 0 / mov r4, 0 / mov r2, 7 / rem r3, r1, 256 / out r2 / out r3`,
+   `--cover 50` takes r1 alone, and says 50.0%. Only 8 of r1's bits can do harm, so that's really 20%.
+   With `and r3, r1, 255`, which computes the same, it takes r2 and r3, for 80%. `mul` by 0x1000000 in
+   place of `shl` by 24 changes a choice too. Should `rem`, `div` and `mul` by a power of two count as
+   masks and shifts, or should README.md warn of this under "Covering a share"?
+2. **A setting with a number too many can change data beyond some code.** With
+   `a: .word 1 / load r1, [a] / load r2, [1] / out r1 / out r2 / .word 9`, the setting `a=5,6` replaces
+   the 9 too. Should code end a setting's room?
+3. **Large data makes the check slow, however short the run is.** `t: .space 16777216 / load r1, [t] / out r1`
+   runs for 2 cycles, but took 25 s with `--samples 10000`, and 33 s as a mission of 100 lines. At that
+   rate, the most samples allowed would take about 40 minutes. I didn't run that.
+4. **If an option is given twice, only the last one counts.** `--cover 90 --cover 10` covers 32.9% of
+   examples/telemetry.asm. The first value isn't even checked, so `--cover 0 --cover 50` and
+   `--cover abc --cover 50` get a report, though the ticket calls any other P a bad option. Should a
+   repeated option be refused?
+5. **A mission's report prints control characters in a file's name as they are.** A program named
+   `e<ESC>[2J.asm` puts the code that clears a terminal in its "Line 1" heading. Errors escape such
+   characters. Should the report too?
