@@ -1,5 +1,5 @@
 // These tests run the real main on a simulated machine.
-import server/scenarios { CommandResult, run_command, start_command }
+import server/scenarios { CommandResult, run_command, start_command, write_file }
 import ./reference
 import ./samples
 
@@ -231,6 +231,16 @@ test "a program that's malformed, crashes or never stops gets no report" with sc
       == refused(1, "-:1: cycle 0 jumped to address 9, outside the code")
     expect run_command("- --max-cycles 50", input: "a: jmp a")
       == refused(1, "-:1: still running after 50 cycles; raise --max-cycles to go on")
+  })
+}
+
+test "a program with no instruction gets no report, but a lone halt does" with scenarios {
+  with_tool(() => {
+    source = each("", "\u{feff}", " \r\n", "; out r1\n", "start:\n", "tab: .word 1, 2\n.space 3\n")
+    write_file("p.asm", source)
+    expect run_command("p.asm") == refused(1, "p.asm: the program has no instruction")
+    expect run_command("-", input: source) == refused(1, "-: the program has no instruction")
+    expect run_command("-", input: "{source}halt").stdout.contains("nothing needs protection")
   })
 }
 

@@ -165,6 +165,16 @@ test "a bad line gets no report, even after a good one" with scenarios {
   })
 }
 
+test "a program with no instruction doesn't meet --cover, whatever its line sets" with scenarios {
+  (file, rest) =
+    each(("empty.asm", ""), ("table.asm", "x5"), ("table.asm", "tab=3"), ("empty.asm", "tab=3"))
+  with_programs(() => {
+    write_file("table.asm", "; the code was lost\ntab: .word 1, 2\n")
+    expect run_mission("word.asm\n{file} {rest}\n", "--cover 100")
+      == refused(1, "m.txt:2: {file}: the program has no instruction")
+  })
+}
+
 test "a mission that's empty or missing gets no report" with scenarios {
   with_programs(() => {
     expect run_mission(each("", "; word.asm\n\n"))
