@@ -55,6 +55,9 @@ type Failure =
   | write_failed(Text)
   | refuted(Text)
 
+// Every report is of a run, and no run is of a program that has no instruction.
+claim before recording.record(program, _) { program.code.size > 0 }
+
 // Reads standard input if there's no path.
 fn read_source(path: Path?) -> Text {
   bytes = io.reader_or_stdin(path).read_all() catch error { fail Failure.read_failed("{error}") }
@@ -102,11 +105,16 @@ fn choose_shields(options: Options, scores: [Int], runs: [List<Int>]) -> List<In
 }
 
 fn examine(options: Options) {
-  // A program that's malformed, crashes or never stops gets an error, and never a report.
+  // A program that's malformed, has no instruction, crashes or never stops gets an error, and never
+  // a report.
   claim before print(_) { recording.record returned _ }
   claim never uses Stdout except [print]
   claim never uses Console except [print]
   claim if assembler.assemble failed or recording.record failed { fails Failure.bad_program(_) }
+  claim if (any assembler.assemble(_) returned assembly { assembly.program.code.size == 0 }) {
+    fails Failure.bad_program(_)
+  }
+
   claim before recording.record(program, max_cycles) {
     max_cycles == options.max_cycles
       and any assembler.assemble(_) returned assembly { program == assembly.program }

@@ -76,6 +76,10 @@ spec fn Findings.are_of(self, entries: [Entry]) -> Bool {
 
 fn Findings.add(edit self, options: Options, entry: Entry) {
   claim if assembler.assemble failed or recording.record failed { fails Failure.bad_program(_) }
+  claim if (any assembler.assemble(_) returned assembly { assembly.program.code.size == 0 }) {
+    fails Failure.bad_program(_)
+  }
+
   claim if setting.apply failed or Totals.add failed { fails Failure.bad_mission(_) }
 
   // The run starts afresh, from the program as it was assembled and this line's settings.
