@@ -61,9 +61,9 @@ To see when each bit mattered, trace some cycles. Here only 8 bits of r1 reach t
 | `--outputs` | Lists all of the program's outputs, and not just the first 8 | |
 | `--max-cycles N` | Gives up on a longer run | 100,000,000 |
 
-It exits with 1 if the program is malformed, crashes or runs too long, 2 for a bad option or an
-unreadable file, 3 if the report couldn't be written, and 4 if a flip marked harmless did harm. It
-exits with 102 if memory runs out, and with 141 if its output is a pipe that closes.
+It exits with 1 if the program is malformed, has no instruction, crashes or runs too long, 2 for a bad
+option or an unreadable file, 3 if the report couldn't be written, and 4 if a flip marked harmless did
+harm. It exits with 102 if memory runs out, and with 141 if its output is a pipe that closes.
 
 A run takes 12 bytes of memory a cycle, a trace about 300 for each cycle in it, and a sample about
 130 bytes. Analyzing 95 million cycles took 2.5 seconds. Each sampled flip copies the data and reruns
@@ -166,6 +166,8 @@ number, such as `12`, `-1`, `0xff` or `0b101`.
 
 A line ends with LF, CR LF or a CR alone, in any mixture. CR LF is one ending.
 
+A program needs at least one instruction, which may be `halt`. Comments, labels and data don't count.
+
 Code and data have separate memories, addressed by word, of up to 16,777,216 words each. The data
 memory is just what the program declares, and an address outside it is a crash.
 
@@ -233,9 +235,9 @@ gets a report and not an error.
   src/injection.stet). If a flip marked harmless does harm, the command exits with 4, or with another
   error if it couldn't write the report. That any flips are drawn, how many and from where, is only
   tested. So is telling the three kinds of harm apart.
-- **A program that crashes, runs too long or doesn't assemble gets no report.** Nothing of the report
-  is printed, and the command exits with 1. That the assembler refuses every malformed program is only
-  tested.
+- **A program that crashes, runs too long, doesn't assemble or assembles to no instruction gets no
+  report.** Nothing of the report is printed, and the command exits with 1. That the assembler refuses
+  every malformed program is only tested.
 - **Too many samples get no report.** The command never starts on a program with more than
   1,000,000 samples to draw (`main` in src/main.stet). That it allows up to that many, and its error
   for more, are only tested.
@@ -253,8 +255,9 @@ gets a report and not an error.
   in the data, within the words that were found for its label, and every other word is as declared
   (`apply` in src/setting.stet). Finding those words, and which settings are refused, are only tested.
 - **A mission with a line that fails gets no report.** Nothing is printed until every line has been run.
-  If a line's program doesn't assemble, crashes or runs too long, a setting is refused, or the mission
-  is too long, the command exits with 1. That every badly written line is refused is only tested.
+  If a line's program doesn't assemble, assembles to no instruction, crashes or runs too long, a
+  setting is refused, or the mission is too long, the command exits with 1. That every badly written
+  line is refused is only tested.
 - **Each of a mission's runs is checked.** Its flips are sampled as if it were alone, and the command
   only succeeds if none that was marked harmless does harm. Adding up the flips, and which line the
   error names, are only tested.

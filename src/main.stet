@@ -76,9 +76,15 @@ fn bad_program(name: Str, line_number: Int, message: Str) -> Failure {
 }
 
 fn assemble(name: Str, source: Str) -> Assembly {
-  assembler.assemble(source) catch assembler.Error(error) {
+  assembly = assembler.assemble(source) catch assembler.Error(error) {
     fail bad_program(name, error.line_number, error.message)
   }
+
+  if assembly.program.code.is_empty() {
+    fail Failure.bad_program("{name}: the program has no instruction")
+  }
+
+  assembly
 }
 
 fn run_to_end(name: Str, assembly: Assembly, max_cycles: Int) -> Run {

@@ -40,7 +40,7 @@ test "the report scores each register, and protects the best" with scenarios {
     expect run_command("nibble -p 99").stdout.contains("Protect r2, r1. That covers 36 of 36")
     expect run_command("nibble -p 0").stdout.contains("Protect nothing. That covers 0 of 36")
     expect run_command("-", input: "out r3").stdout.contains("100.0%  ######## ########")
-    expect run_command("-", input: "").stdout.contains("nothing needs protection")
+    expect run_command("-", input: "halt").stdout.contains("nothing needs protection")
   })
 }
 
@@ -361,7 +361,7 @@ test "a number of samples outside 0 to 1,000,000 is refused before the program r
 
 test "up to 1,000,000 samples are allowed, as the help says" with scenarios {
   with_tool(() => {
-    expect run_command("- --samples 1000000", input: "").exit_code == 0
+    expect run_command("- --samples 1000000", input: "halt").exit_code == 0
     expect report_lines("--help")
       .any(line => line.starts_with("--samples N ") and line.contains("(0 to 1000000)"))
   })

@@ -80,8 +80,9 @@ test "a run with nothing vulnerable says so, unless they all have nothing" with 
     expect run_mission("idle.asm\nword.asm", "-p 0").stdout
       .contains("(0.0%).\nLine 1: nothing vulnerable.\nLine 2: 0.0% covered.\n")
 
-    lines = lines_of(run_mission("idle.asm\nempty.asm x1000000000"))
-    expect lines[2] == "The mission takes 1 cycle."
+    expect lines_of(run_mission("idle.asm"))[1] == "The mission takes 1 cycle."
+    lines = lines_of(run_mission("idle.asm\nnothing.asm x1000000000"))
+    expect lines[2] == "The mission takes 1,000,000,001 cycles."
     expect lines.has("No bit was ever vulnerable, so nothing needs protection.")
     expect not lines[2..].any(line => line.starts_with("Line"))
   })
