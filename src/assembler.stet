@@ -325,6 +325,22 @@ fn computation(operation: Operation, into: Register, left: Operand, right: Opera
   Instruction { action, left, right }
 }
 
+// A constant mask or shift of a register is the same instruction if it's written as arithmetic, so
+// nothing that runs or analyzes the program can tell the two apart.
+pub proof fn arithmetic_is_mask_or_shift(into: Register, source: Register, distance: Word) {
+  require distance < 32
+
+  spec value = Operand.register(source)
+  spec power = Operand.constant(Word(1 << distance))
+  spec masked = computation(:bit_and, into, value, :constant(Word((1 << distance) - 1)))
+  spec shifted_right = computation(:shift_right, into, value, :constant(distance))
+  spec shifted_left = computation(:shift_left, into, value, :constant(distance))
+  claim computation(:remainder, into, value, power) == masked
+  claim computation(:divide, into, value, power) == shifted_right
+  claim computation(:multiply, into, value, power) == shifted_left
+  claim computation(:multiply, into, power, value) == shifted_left
+}
+
 // Reads [base], [base+offset] or [base-offset].
 fn Labels.address(self, text: Str) -> (Operand, Word) {
   inside = text.strip_prefix("[")?.strip_suffix("]")?.trim()

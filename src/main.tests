@@ -221,6 +221,33 @@ test "the printed times, scores and choice match a count of the verdicts" (seed:
   })
 }
 
+type Distance = Int where 0 <= it < 32
+type SharedRegister = Int where 0 <= it < 4
+
+test "writing a mask or shift as arithmetic never changes a generated program's report" (
+  seed: Int,
+  distance: Distance,
+  into: SharedRegister,
+  source: SharedRegister,
+) with scenarios {
+  (d, a, power) = ("r{into}", "r{source}", 1 << distance)
+  program = samples.generated(seed).source
+  with_tool(() => {
+    for (plain, arithmetic) in [
+      ("and {d}, {a}, {power - 1}", "rem {d}, {a}, {power}"),
+      ("shr {d}, {a}, {distance}", "div {d}, {a}, {power}"),
+      ("shl {d}, {a}, {distance}", "mul {d}, {a}, {power}"),
+      ("shl {d}, {a}, {distance}", "mul {d}, {power}, {a}"),
+    ] {
+      command = "- --bits --outputs --samples 2 --cover 50"
+      expected = run_command(command, input: program.replace("again:", "again: {plain}"))
+      expect expected.exit_code == 0
+      expect run_command(command, input: program.replace("again:", "again: {arithmetic}"))
+        == expected
+    }
+  })
+}
+
 test "the report ends with what the sampled flips did" with scenarios {
   with_tool(() => {
     result = run_command("nibble --samples 20")
