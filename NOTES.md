@@ -17,11 +17,12 @@
 11. Without `--mission`, nothing about missions changes a report.
 12. With `--cover P`, every run in the report has at least P% of its own vulnerable bit-cycles covered.
 13. Without `--cover`, nothing about it changes a report.
+14. Writing a constant mask or shift as `rem`, `div` or `mul` by a power of two never changes an output, a bit's times or the choice.
 
 ## Other rules
 - Only registers are hit by radiation, but a flipped bit is followed through memory.
 - A register's score is its vulnerable bit-cycles. Every register costs the same to shield.
-- "Vulnerable" is an upper bound, and doubt counts as vulnerable, even if that changes which registers are chosen. `and r3, r1, 255` needs 8 bits of r1, but `rem r3, r1, 256` is taken to need all 32.
+- "Vulnerable" is an upper bound, and doubt counts as vulnerable, even if that changes which registers are chosen. `and r3, r1, 255` needs 8 bits of r1, but `rem r3, r1, r2` is taken to need all 32, even with 256 in r2.
 - The mask of an `and` or an `or` is the constant if there is one, and otherwise the right operand. Where both bits of an `and` are 0 (or both bits of an `or` are 1), the mask's bit stays vulnerable, since one flip may have been copied to both. So the order of two registers can change the choice. With 0x80 in r1 and 0xff in r2, `and r3, r1, r2` needs 8 bits of r1 and 25 of r2, and `and r3, r2, r1` needs all 32 of r1 and 1 of r2.
 - A program that never stops is ended with an error by `--max-cycles`, which the user can raise.
 - A program with no instruction and a badly written label or piece of data gets the error for that line. In a mission, having no instruction is reported before a setting that's refused.
@@ -29,7 +30,7 @@
 - A moment is just before a cycle runs, and cycles are numbered from 0. A value is vulnerable in the cycle that reads it, and not in the one that writes it.
 - Every bit of an address or a jump's target is vulnerable, even if what's loaded is never used.
 - A comparison of equal values needs all of their bits. Otherwise `beq` and `bne` need only the highest bit that differs, and the other branches need that bit and those above it.
-- A bit of a sum needs the lower bits that could carry into it, a bit of a product needs all lower bits, and a division needs every bit.
+- A bit of a sum needs the lower bits that could carry into it, a bit of a product needs all lower bits, and a division needs every bit, except where README.md counts the instruction as a mask or a shift.
 - `xor` or `sub` of a register with itself doesn't read it.
 - Registers with the same score are chosen by lowest number. With `--cover`, fewer shields come first, so a higher number is chosen if that saves one. Of the smallest sets, the one with the lowest register is chosen, then the next lowest, and so on: r1 and r4 come before r2 and r3.
 - `--cover` uses the fewest shields that keep rules 3 and 12. A mission's scores are still its totals, and the "Protect" line still goes from the highest score down.

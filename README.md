@@ -137,6 +137,10 @@ P is a whole number from 1 to 100. Any other P is a bad option, and so is `--cov
 `--protect`. Exactly P% is enough, so 66.6% meets `--cover 66` and not `--cover 67`. A run with nothing
 vulnerable is always covered. The rest of the report is as it would be without the option.
 
+**P is a share of an upper bound, so less of the real harm may be covered.** Vulnerable bit-cycles
+include some in which a flip would change nothing, and the chosen registers may have more of those
+than the others do.
+
 As always, no unprotected register has a higher score than a chosen one. So if a rare run needs a
 register with a low total, all those above it are shielded too, even if every run could reach its
 share without them. Among registers with the same score, it takes the fewest that will do, and then
@@ -163,6 +167,11 @@ number, such as `12`, `-1`, `0xff` or `0b101`.
 | `.word 1, 2, 3`, `.space 100` | Declare data: these words, or this many zeros |
 | `name:` | Label the next instruction or data |
 | `; text` | Comment, to the end of the line |
+
+If a constant, as a 32-bit word, is a power of two from 1 to 0x80000000, then `rem` by it counts
+exactly as `and` with one less. `div` by it counts as the matching `shr`, and `mul` with it, on either
+side, as the matching `shl`. A trace still shows the instruction as written. This doesn't apply to a
+constant that's being divided, or to a power of two in a register.
 
 A line ends with LF, CR LF or a CR alone, in any mixture. CR LF is one ending.
 
@@ -243,7 +252,11 @@ gets a report and not an error.
   for more, are only tested.
 - **The assembler's rewrites keep an instruction's meaning,** whatever the registers hold. `mov`
   copies, `halt` jumps to where the program stops, and an operation gives the same result when it's
-  rewritten, as `xor r1, r1, r1` and `and r1, 0xff, r2` are (src/assembler.stet).
+  rewritten, as `xor r1, r1, r1`, `and r1, 0xff, r2` and `rem r1, r2, 256` are (src/assembler.stet).
+- **A mask or shift is the same if it's written as arithmetic.** Given its operands, `rem`, `div` or
+  `mul` of a register by a constant power of two becomes the very instruction that the matching `and`,
+  `shr` or `shl` does (`arithmetic_is_mask_or_shift` in src/assembler.stet). That the two texts get the
+  same report, and that other constants are left alone, are only tested.
 - **A mission's times are the sums of its runs'.** Each bit's vulnerable time is the sum of each run's
   count times that bit's time in the run alone, and its harmless time is the rest of the mission's
   length. A mission is refused as too long exactly when it passes 1,000,000,000,000,000 cycles

@@ -322,7 +322,34 @@ fn computation(operation: Operation, into: Register, left: Operand, right: Opera
     return Instruction { action, left: right, right: left }
   }
 
+  if as_mask_or_shift(operation, into, left, right) is some(instruction) { return instruction }
+  if operation is :multiply
+      and as_mask_or_shift(operation, into, right, left) is some(instruction) {
+    return instruction
+  }
+
   Instruction { action, left, right }
+}
+
+// Returns the mask or shift that does the same as arithmetic by a constant power of two. The
+// analysis can see which bits that removes.
+fn as_mask_or_shift(
+  operation: Operation,
+  into: Register,
+  left: Operand,
+  right: Operand,
+) -> Instruction? {
+  :constant(power) = right else return none
+  if not power.is_power_of_two() { return none }
+  distance = Word(power.trailing_zeros())
+  (bitwise, word): (Operation, Word) = match operation {
+    :remainder => (:bit_and, power - 1)
+    :divide => (:shift_right, distance)
+    :multiply => (:shift_left, distance)
+    else => return none
+  }
+
+  Instruction { action: :compute(bitwise, into), left, right: :constant(word) }
 }
 
 // A constant mask or shift of a register is the same instruction if it's written as arithmetic, so
