@@ -152,6 +152,41 @@ test "a share outside 1 to 100, or one with a count of shields, is a bad option"
   })
 }
 
+test "an option that's given twice is refused, however it's written" with scenarios {
+  (options, name) = each(
+    ("--cover 90 --cover 10", "--cover"),
+    ("--cover 0 --cover 50", "--cover"),
+    ("--cover abc --bits --cover=50", "--cover"),
+    ("-p 1 --protect 3", "--protect"),
+    ("--protect 3 -p 3", "--protect"),
+    ("-p1 -p2 --mission", "--protect"),
+    ("--samples -1 --samples 5", "--samples"),
+    ("--samples 5 --samples 1000001", "--samples"),
+  )
+  with_tool(() => {
+    expect run_command("nibble {options}") == refused(2, "{name} was given twice (see --help)")
+  })
+}
+
+test "of the options in the help, just those with no value may be given twice" with scenarios {
+  with_tool(() => {
+    var with_values = 0
+    for line in report_lines("--help")
+        .filter(line => line.starts_with("-") and line != "-h, --help") {
+      [name, next, ..] = line.trim_prefix("-p, ").words().list() else panic("no help for '{line}'")
+      if next == "N" or next == "P" {
+        with_values += 1
+        expect run_command("nibble {name} 5 {name} 5")
+          == refused(2, "{name} was given twice (see --help)")
+      } else {
+        expect run_command("nibble {name} {name}") == run_command("nibble {name}")
+      }
+    }
+
+    expect with_values == 7
+  })
+}
+
 test "the help gives --cover, and the default that it replaces" with scenarios {
   with_tool(() => {
     lines = report_lines("--help")
