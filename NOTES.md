@@ -18,6 +18,7 @@
 12. With `--cover P`, every run in the report has at least P% of its own vulnerable bit-cycles covered.
 13. Without `--cover`, nothing about it changes a report.
 14. Writing a constant mask or shift as `rem`, `div` or `mul` by a power of two never changes an output, a bit's times or the choice.
+15. No value that I give an option is silently replaced by a later one.
 
 ## Other rules
 - Only registers are hit by radiation, but a flipped bit is followed through memory.
@@ -34,7 +35,7 @@
 - `xor` or `sub` of a register with itself doesn't read it.
 - Registers with the same score are chosen by lowest number. With `--cover`, fewer shields come first, so a higher number is chosen if that saves one. Of the smallest sets, the one with the lowest register is chosen, then the next lowest, and so on: r1 and r4 come before r2 and r3.
 - `--cover` uses the fewest shields that keep rules 3 and 12. A mission's scores are still its totals, and the "Protect" line still goes from the highest score down.
-- An option whose own value is bad is reported before a clash of options, so the error for `--cover 50 -p -1` names `--protect`.
+- An option that's given twice is reported before any bad value, and even if `--help` comes after it. An option whose own value is bad is reported before a clash of options, so the error for `--cover 50 -p -1` names `--protect`.
 - Samples come only from registers that the program names. A moment with no bit of one kind gives no flip of that kind.
 - A rerun has overrun if it's still running after twice the run's length plus 1,000 cycles, counted from the start of the run. It's counted under the first thing that goes wrong.
 - The same program and options always give the same report. Percentages round down.

@@ -61,6 +61,9 @@ To see when each bit mattered, trace some cycles. Here only 8 bits of r1 reach t
 | `--outputs` | Lists all of the program's outputs, and not just the first 8 | |
 | `--max-cycles N` | Gives up on a longer run | 100,000,000 |
 
+An option that takes a value is a bad option if it's given twice, even with the same value, or once as
+`-p` and once as `--protect`. One that takes no value may be repeated.
+
 It exits with 1 if the program is malformed, has no instruction, crashes or runs too long, 2 for a bad
 option or an unreadable file, 3 if the report couldn't be written, and 4 if a flip marked harmless did
 harm. It exits with 102 if memory runs out, and with 141 if its output is a pipe that closes.
@@ -286,6 +289,7 @@ gets a report and not an error.
 - That the kind of line ending never changes the report, or the line that an error gives. Generated
   mixtures of endings are compared with the same lines joined by LF.
 - Which programs are malformed, the wording of errors, and exit codes 2 and 3.
+- That an option with a value is refused if it's given twice.
 - That the assembler moves a constant mask to the right, and that `xor r1, r1, r1` reads nothing.
 - That the walk finds more bits harmless than is proved above, as in sums, shifts, comparisons and
   memory.

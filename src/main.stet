@@ -235,7 +235,7 @@ fn main() -> u8 {
   claim if examine_mission failed Failure.bad_program(_) | Failure.bad_mission(_) { result == 1 }
   claim if examine_mission failed Failure.refuted(_) { result == 4 }
 
-  options = cli.read<Options>("mattered") catch error {
+  options = cli.read<Options>("mattered", reject_repeats: true) catch error {
     return cli.report(with_sample_limit(error))
   }
 
