@@ -195,6 +195,17 @@ test "the help gives --cover, and the default that it replaces" with scenarios {
   })
 }
 
+test "the help says that --cover goes by score, and doesn't promise the fewest shields"
+    with scenarios {
+  with_tool(() => {
+    lines = report_lines("--help")
+    expect lines.any(
+      line => line.starts_with("--cover P ") and line.contains("highest scores first")
+    )
+    expect not lines.any(line => line.contains("fewest"))
+  })
+}
+
 test "--bits lists both times for every bit" with scenarios {
   with_tool(() => {
     rows = report_lines("nibble --bits")

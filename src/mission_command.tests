@@ -111,6 +111,15 @@ test "--cover leaves out a register that no run needs, unless it outscores a cho
   })
 }
 
+test "--cover takes all sixteen shields if a rare run needs the lowest score" with scenarios {
+  with_programs(() => {
+    write_file("most.asm", List.filled_by(15, register => "out r{register}").join("\n"))
+    write_file("last.asm", "out r15")
+    lines = lines_of(run_mission("most.asm x100\nlast.asm", "--cover 10 --samples 0"))
+    expect lines.count(line => line.ends_with(" protect")) == 16
+  })
+}
+
 test "a program is found from the mission's folder, or for -, the current one" with scenarios {
   with_programs(() => {
     write_file("-", "out 3")
