@@ -1,7 +1,7 @@
 # Notes
 
 ## Open questions
-- May `--cover` leave out a register that scores higher than one that it chooses? I took it that it may not, since rule 3 must always hold, and so comes before "as few shields as you can". In a mission, that can cost shields. If a frequent run uses r1 for 75% of its vulnerable bit-cycles and r2 for the rest, and a rare run uses only r3, then r1 and r3 would meet `--cover 75`. But r2 scores higher than r3, so all three are chosen. For one program, the two never clash.
+None.
 
 ## Rules that must always hold
 1. Flipping a bit at a moment marked harmless never changes the run's output.

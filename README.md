@@ -52,7 +52,7 @@ To see when each bit mattered, trace some cycles. Here only 8 bits of r1 reach t
 | Option | What it does | Default |
 |-|-|-|
 | `-p N`, `--protect N` | Shields at most N registers | 4 |
-| `--cover P` | In place of `--protect`, uses the fewest shields that cover P% of every run, as below | |
+| `--cover P` | In place of `--protect`, takes the highest scores first until P% of every run is covered, as below | |
 | `--mission` | Reads the file as a mission, as below | |
 | `--samples N` | Flips a harmless bit and a vulnerable one at each of N random moments. N is at most 1,000,000 | 100 |
 | `--seed N` | Draws other samples | 1 |
@@ -124,8 +124,8 @@ until the last run has ended, so with `--outputs`, the text of all the outputs i
 
 ## Covering a share
 
-`--cover P` uses as few shields as it can, up to all sixteen, to cover at least P% of each run's own
-vulnerable bit-cycles. In a mission, that's every line's run, whatever its count:
+`--cover P` takes the highest scores first, up to all sixteen registers, until they cover at least P%
+of each run's own vulnerable bit-cycles. In a mission, that's every line's run, whatever its count:
 
     $ ./mattered --mission examples/surface.txt --cover 60
     ...

@@ -1,4 +1,4 @@
-// Chooses the fewest registers that cover a share of every run.
+// Chooses registers that cover a share of every run, highest scores first.
 import ./machine { register_count }
 
 part proofs/cover

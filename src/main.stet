@@ -32,7 +32,7 @@ data Options {
   program: cli.FileOrDash,
   mission: Bool,  // the file is a mission, with a run on each line: PROGRAM [xN] [LABEL=1,2]...
   protect: Count?,  // how many registers can be shielded (4 by default)
-  cover: Percent?,  // in place of -p, use the fewest shields that cover P% of every run
+  cover: Percent?,  // in place of -p, take the highest scores first to cover P% of every run
   samples: SampleCount = 100,  // at how many moments to flip a harmless bit and a vulnerable one
   seed: Int = 1,  // another seed draws other samples
   bits: Bool,  // list the time of each bit
