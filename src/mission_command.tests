@@ -137,6 +137,44 @@ test "a program is found from the mission's folder, or for -, the current one" w
   })
 }
 
+test "a report escapes control characters in a file's name, as an error does" with scenarios {
+  (file, shown) = each(
+    ("e\u{1b}[2J.asm", "e\\x1b[2J.asm"),
+    ("\u{7}\u{8}\u{7f}.asm", "\\x07\\x08\\x7f.asm"),
+    ("e\u{9b}2J.asm", "e\\xc2\\x9b2J.asm"),
+    ("e\u{202e}msa.asm", "e\\xe2\\x80\\xaemsa.asm"),
+    ("é.asm", "é.asm"),
+    ("\{\"a\\b\"}.asm", "\{\"a\\b\"}.asm"),
+  )
+  with_programs(() => {
+    write_file(file, "mov r1, 7\nout r1\n")
+    expect run_mission("{file} x2").stdout
+      .starts_with("Line 1 ({shown} x2): The run took 2 cycles and gave 1 output: 7\nThe mission ")
+
+    write_file(file, "fly")
+    expect run_mission(file) == refused(1, "m.txt:1: {shown}:1: 'fly' isn't an instruction")
+  })
+}
+
+test "no control character in a mission or its program reaches the terminal" with scenarios {
+  code = each(List.filled_by(32, at => at) + List.filled_by(33, at => 0x7f + at))
+  control = "{Char(u8(code))}"
+  with_programs(() => {
+    for (file, source) in [
+      ("a{control}.asm", "out r1"),
+      ("p.asm", "out{control}r1"),
+      ("p.asm", "add r1,{control}r1{control},1{control}"),
+      ("p.asm", "a:{control}load r1, [{control}0{control}] ; {control}\n.word 1"),
+    ] {
+      // No file's name can have a zero in it.
+      if not file.has(0) { write_file(file, source) }
+      result = run_mission(file, "--trace 1 --samples 0")
+      shown = result.stdout + result.stderr
+      expect shown.char_list().all(char => char == '\n' or not char.is_unsafe_to_print())
+    }
+  })
+}
+
 test "--outputs and --max-cycles apply to each run, whatever its count" with scenarios {
   with_programs(() => {
     text = "countdown.asm x9\ncountdown.asm"
