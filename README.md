@@ -116,7 +116,8 @@ choice comes the share of each run's own vulnerable bit-cycles that it covers. `
 table adds up all the flips. `--trace` needs a mission of one run, with any count.
 
 The exit codes are as above, and a mission that breaks these rules exits with 1. An error about a
-line begins with the mission's file and line, as in `m.txt:2:`.
+line begins with the mission's file and line, as in `m.txt:2:`. The report escapes control characters
+and direction marks in a file's name as errors do, as in `e\x1b[2J.asm`.
 
 A mission needs the memory of its largest run, and for each line, a few hundred bytes and its
 settings. Eight runs of up to 96 million cycles took 1.6 GB, about as much as one. Nothing is printed
@@ -297,6 +298,7 @@ gets a report and not an error.
   every cycle of generated programs.
 - That a setting does what writing its numbers into the source would. Generated missions are compared
   with their programs run alone in that way, in every bit's times, the choice and each line's share.
+- That control characters in a file's name are escaped.
 - That ties go to the lower register, unless another saves a shield with `--cover`.
 
 ## What's checked as it runs

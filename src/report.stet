@@ -1,4 +1,5 @@
 // The text that the command prints.
+import system
 import unicode
 import ./alu { word_bits }
 import ./assembler { Assembly }
@@ -28,7 +29,9 @@ pub fn run_summary(run: Run, lists_all_outputs: Bool) -> Text {
 }
 
 pub fn entry_summary(entry: Entry, run: Run, lists_all_outputs: Bool) -> Text {
-  "Line {entry.line_number} ({entry.file} x{entry.count}): " + run_summary(run, lists_all_outputs)
+  // A file's name may have control characters in it, which are escaped as they are in an error.
+  heading = system.unquoted_line("Line {entry.line_number} ({entry.file} x{entry.count}): ")
+  "{heading}" + run_summary(run, lists_all_outputs)
 }
 
 pub fn mission_length(length: Int) -> Text { "The mission takes {cycles(length)}.\n" }
