@@ -44,5 +44,5 @@ None.
 - A mission "of one run", for `--trace`, has one line with a run, whatever its count. A mission with none exits with 1, even with `--trace`.
 - In a mission, a program's own error names its file as the mission wrote it. A program called `-` is a file, and not standard input.
 - A field with `=` in it, after the file, is a setting, so `x2=5` sets the label `x2`. A setting's values can't be labels.
-- A label that stands alone before a `.word` or `.space` makes it a labeled one, and a `.space 0` counts like any other. Code between two pieces of data doesn't end a setting's room.
+- A label that stands alone before a `.word` or `.space` makes it a labeled one, and a `.space 0` counts like any other.
 - If harmless flips do harm in several of a mission's lines, the error names the first, after the whole report. A line that fails in another way comes before that, since there's then no report.

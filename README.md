@@ -70,7 +70,8 @@ harm. It exits with 102 if memory runs out, and with 141 if its output is a pipe
 
 A run takes 12 bytes of memory a cycle, a trace about 300 for each cycle in it, and a sample about
 130 bytes. Analyzing 95 million cycles took 2.5 seconds. Each sampled flip copies the data and reruns
-the rest of the program, so the default samples added 13 seconds, on four cores.
+the rest of the program, so the default samples added 13 seconds, on four cores. Large data slows every
+sampled flip, however short the run is: with the most data, 10,000 samples of 2 cycles took 25 seconds.
 
 ## Missions
 
@@ -101,14 +102,17 @@ With `--mission`, the file (or `-`) has a run on each line, and the shields are 
 Comments, blank lines and line endings are as in a program. Spaces or tabs separate a line's fields:
 
 1. A program's file, relative to the mission's folder, or for `-`, to the current one. It may be
-   outside that folder, so a mission can name any file that you can read.
+   outside that folder, so a mission can name any file that you can read. A mission that's reached
+   through a link uses the link's folder, and not that of the file that it leads to.
 2. Optionally `xN`, how many times the run happens, from 1 to 1,000,000,000. It's emulated once.
 3. Any settings, as `label=1,2`. Each replaces words of data before the run, from that label on, with
    numbers that are written as in a program. The label has to name data, and the numbers have to fit
-   before the next labeled `.word` or `.space`, or the data's end. A line can't set a word twice.
+   before the next labeled `.word` or `.space`, or the data's end. Code doesn't end that room, so a
+   number too many can replace unlabeled data beyond some code. A line can't set a word twice.
 
-Every run starts afresh. A mission has at least one, and its length, the sum of each run's cycles
-times its count, is at most 1,000,000,000,000,000.
+Every run starts afresh, and each line reads its program afresh. So a file that changes during a
+mission may be counted in both versions. A mission has at least one run, and its length, the sum of
+each run's cycles times its count, is at most 1,000,000,000,000,000.
 
 The table of registers, `--bits` and the choice count each run as often as it happens. After the
 choice comes the share of each run's own vulnerable bit-cycles that it covers. `--outputs`,

@@ -1,5 +1,7 @@
 # Reviews
 
+The owner has since settled every question in the two reviews of 2027-01-09. README.md says what holds now.
+
 ## 2027-01-09, at cf65642
 
 I found no bug.

@@ -48,6 +48,18 @@ printf '%s\n' ../seven.asm ./../seven.asm link.asm > fly/m.txt
 expect_exit 0 "$PROGRAM" --mission fly/m.txt
 expect_text out 'The mission takes 3 cycles.'
 
+# A mission that's reached through a link uses the link's folder.
+echo 'out 8' > fly/seven.asm
+echo seven.asm > fly/own.txt
+ln -s fly/own.txt current.txt
+expect_exit 0 "$PROGRAM" --mission current.txt
+expect_text out '1 output: 7'
+
+# Each line reads its program afresh, so the second finds the pipe empty.
+printf '%s\n' /dev/stdin /dev/stdin > twice.txt
+echo halt | expect_exit 1 "$PROGRAM" --mission twice.txt
+expect_text err 'twice.txt:2: /dev/stdin: the program has no instruction'
+
 echo 'spin: jmp spin' > spin.asm
 expect_exit 1 "$PROGRAM" spin.asm --max-cycles 1000
 expect_text err 'spin.asm:1: still running after 1,000 cycles'
