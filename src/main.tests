@@ -231,6 +231,51 @@ test "--trace lists the cycles that were asked for" with scenarios {
   })
 }
 
+test "a trace follows a bit through a call and memory" with scenarios {
+  with_tool(() => {
+    source = "slot: .word 0\nmov r1, 0x1234\ncall r15, keep\nload r2, [slot]\nand r2, r2, 0xf0\n"
+      + "out r2\nhalt\nkeep: store r1, [slot]\njmp r15\n"
+    result = run_command("- -p 0 --samples 0 --trace 5 --from 1", input: source)
+    expect result.stdout.starts_with("The run took 8 cycles and gave 1 output: 48\n")
+    ending = """
+      r15               64       192  25.0%  22222222 22222222 22222222 22222222
+
+      The bits that were vulnerable just before each cycle, in hex. All others were harmless:
+
+      cycle  line  instruction       vulnerable bits
+          1     3  call r15, keep    r1=000000f0
+          2     8  store r1, [slot]  r1=000000f0 r15=ffffffff
+          3     9  jmp r15           r15=ffffffff
+          4     4  load r2, [slot]
+          5     5  and r2, r2, 0xf0  r2=000000f0
+
+      Protect nothing. That covers 0 of 108 vulnerable bit-cycles (0.0%).
+
+      No bits were flipped to check this.
+
+      """
+    expect result.exit_code == 0 and result.stdout.ends_with(ending)
+  })
+}
+
+test "a trace that starts past the run's end says so, and the report goes on" with scenarios {
+  with_tool(() => {
+    source = "div r1, 7, 0\nout r1\nrem r1, 7, 0\nout r1\nsar r1, -16, 2\nout r1\nshl r1, 1, 33\n"
+      + "out r1\nblt -1, 0, signed\nout 99\nsigned: bltu -1, 0, end\n"
+      + "out 1\nout 2\nout 3\nout 4\nout 5\nend:\n"
+    lines = report_lines("- --outputs --samples 0 --trace 1 --from 15", source)
+    expect lines[0]
+      == "The run took 15 cycles and gave 9 outputs: 4294967295 7 4294967292 2 1 2 3 4 5"
+    expect lines.last_items(5) == [
+      "The run has no cycle 15 to trace.",
+      "",
+      "Protect r1. That covers 128 of 128 vulnerable bit-cycles (100.0%).",
+      "",
+      "No bits were flipped to check this.",
+    ]
+  })
+}
+
 type Limit = Int where 0 <= it <= 8
 
 test "the printed times, scores and choice match a count of the verdicts" (seed: Int, limit: Limit)
@@ -308,6 +353,18 @@ test "the report ends with what the sampled flips did" with scenarios {
   })
 }
 
+test "a flip that sends a load outside the data is counted as a crash" with scenarios {
+  with_tool(() => {
+    expect report_lines("- --samples 6 --seed 9", ".word 0\nload r2, [r1]\n").last_items(5) == [
+      "Checked by flipping one bit in each of 12 reruns:",
+      "",
+      "marked flips unchanged wrong output crashed overran",
+      "harmless 6 6 0 0 0",
+      "vulnerable 6 0 0 6 0",
+    ]
+  })
+}
+
 test "a harmless flip that did harm is named" {
   flip = injection.Flip { cycle: 9, register: 2, bit: 5, is_vulnerable: false }
   expect confirm([
@@ -350,6 +407,10 @@ test "a program that's malformed, crashes or never stops gets no report" with sc
       == refused(1, "-:1: cycle 0 jumped to address 9, outside the code")
     expect run_command("- --max-cycles 50", input: "a: jmp a")
       == refused(1, "-:1: still running after 50 cycles; raise --max-cycles to go on")
+
+    write_file("p.asm", "out 1\nspin: jmp spin\n")
+    expect run_command("p.asm --max-cycles 1000")
+      == refused(1, "p.asm:2: still running after 1,000 cycles; raise --max-cycles to go on")
   })
 }
 

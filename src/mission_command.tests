@@ -75,6 +75,28 @@ test "the shields are chosen for the whole mission, and a rare run may get none"
   })
 }
 
+test "a mission's report has its sections in order" with scenarios {
+  with_programs(() => {
+    write_file("p.asm", "v: .word 0\nload r1, [v]\nbeq r1, 0, end\nout 1\nend:\n")
+    result = run_mission("; one run\np.asm x3 v=0x14\n", "--bits --trace 9 --samples 0")
+    expect lines_of(result).filter(line => not line.is_empty() and not line.starts_with("r")) == [
+      "Line 2 (p.asm x3): The run took 3 cycles and gave 1 output: 1",
+      "The mission takes 9 cycles.",
+      "Bit-cycles for each register, and the tenths of the run for which each bit was vulnerable",
+      "(. is never, 0 is under a tenth, and # is always):",
+      "Cycles for each bit:",
+      "The bits that were vulnerable just before each cycle, in hex. All others were harmless:",
+      "cycle line instruction vulnerable bits",
+      "0 2 load r1, [v]",
+      "1 3 beq r1, 0, end r1=00000010",
+      "2 4 out 1",
+      "Protect r1. That covers 3 of 3 vulnerable bit-cycles (100.0%).",
+      "Line 2: 100.0% covered.",
+      "No bits were flipped to check this.",
+    ]
+  })
+}
+
 test "a run with nothing vulnerable says so, unless they all have nothing" with scenarios {
   with_programs(() => {
     expect run_mission("idle.asm\nword.asm", "-p 0").stdout
@@ -104,10 +126,12 @@ test "--cover covers every line's run, however rare" with scenarios {
 
 test "--cover leaves out a register that no run needs, unless it outscores a chosen one"
     with scenarios {
-  (count, protected) = each((1, "r1, r3"), (2, "r1, r2, r3"))
+  (count, summary) = each(
+    (1, "Protect r1, r3. That covers 128 of 160 vulnerable bit-cycles (80.0%)."),
+    (2, "Protect r1, r2, r3. That covers 288 of 288 vulnerable bit-cycles (100.0%)."),
+  )
   with_programs(() => {
-    expect run_mission("often.asm x{count}\nrare.asm", "--cover 75").stdout
-      .contains("\nProtect {protected}. ")
+    expect lines_of(run_mission("often.asm x{count}\nrare.asm", "--cover 75")).has(summary)
   })
 }
 
@@ -234,6 +258,17 @@ test "a mission that's empty or missing gets no report" with scenarios {
 // Returns the numbers in the table of flips, row after row.
 fn flip_counts(result: CommandResult) -> List<Int> {
   lines_of(result).last_items(2).flat_map(row => row.words().filter_map(word => word.to_int()))
+}
+
+test "the table of flips adds up each kind of harm in all the lines" with scenarios {
+  with_programs(() => {
+    write_file("say.asm", "out r1\n")
+    write_file("fetch.asm", ".word 0\nload r2, [r1]\n")
+    write_file("wait.asm", "spin: bne r1, 0, spin\n")
+    result = run_mission("say.asm x1000\nfetch.asm\nwait.asm x2\nsay.asm\n", "--samples 5")
+    expect result.exit_code == 0
+    expect lines_of(result).last_items(2) == ["harmless 5 5 0 0 0", "vulnerable 20 0 10 5 5"]
+  })
 }
 
 test "each run gets the flips that it would alone, whatever its count" (seed: Int) with scenarios {
