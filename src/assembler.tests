@@ -1,5 +1,5 @@
 import ./reference
-import ./samples
+import ./examples
 
 fn encoded(line: Str) -> Instruction { assemble(line).program.code[0] }
 
@@ -99,7 +99,7 @@ test "a constant mask or shift needs just the bits that can do harm, however it'
     "mul r2, r1, {power}",
     "mul r2, {power}, r1",
   )
-  example = samples.of("mov r1, 0x9e3779b9\n{line}\nout r2")
+  example = examples.of("mov r1, 0x9e3779b9\n{line}\nout r2")
   marked = example.history()[1][1]
   for bit in 0..32 {
     var flipped = [Word(0); 16]
@@ -155,7 +155,7 @@ test "damaged text is assembled or refused, without a panic" (position: u8, patc
 }
 
 fn behavior(source: Str) -> reference.Behavior {
-  run = samples.of(source).run
+  run = examples.of(source).run
   reference.Behavior { length: run.cycles.size, outputs: run.outputs.map(word => Int(word)) }
 }
 
@@ -209,17 +209,17 @@ test "loads and stores reach the address that README.md says, however it's writt
 }
 
 test "a generated program runs as its text says" (seed: Int) {
-  source = samples.generated(seed).source
+  source = examples.generated(seed).source
   expect behavior(source) == reference.run(source)
 }
 
 test "a generated program runs as its text says, if its lines end with CR or CR LF" (seed: Int) {
-  source = samples.generated(seed).source.replace("\n", each("\r", "\r\n"))
+  source = examples.generated(seed).source.replace("\n", each("\r", "\r\n"))
   expect behavior(source) == reference.run(source)
 }
 
 test "moving a program's data changes nothing, or is refused if it takes a target" (seed: Int) {
-  source = samples.generated(seed).source
+  source = examples.generated(seed).source
   expected = reference.run(source)
   spread = source.replace(": ", ":\n")
   lines = spread.lines()

@@ -1,8 +1,8 @@
-import ./samples
+import ./examples
 
 fn exposures_of(source: Str) -> List<Exposure> {
-  sample = samples.of(source)
-  measure(sample.program, sample.run)
+  example = examples.of(source)
+  measure(example.program, example.run)
 }
 
 test "a score counts bits times cycles" {
@@ -21,9 +21,9 @@ test "an empty program has no time of either kind" {
 }
 
 test "the totals match a count of each bit in each cycle" (seed: Int) {
-  sample = samples.generated(seed)
-  history = sample.history()
-  for register, exposure in measure(sample.program, sample.run) {
+  example = examples.generated(seed)
+  history = example.history()
+  for register, exposure in measure(example.program, example.run) {
     for bit, time in exposure.bits {
       vulnerable = history.count(masks => (masks[register] >> bit) & 1 == 1)
       expect time == BitTime { vulnerable, harmless: history.size - vulnerable }

@@ -1,8 +1,8 @@
-import ./samples
+import ./examples
 
 // Flips one bit of r1, which the analysis is said to have marked harmless.
 fn trial_of(source: Str, cycle: Int, bit: Int) -> Trial {
-  example = samples.of(source)
+  example = examples.of(source)
   try_all(example.program, example.run, [Flip { cycle, register: 1, bit, is_vulnerable: false }])[0]
 }
 
@@ -52,7 +52,7 @@ test "a rerun is counted under the first thing that goes wrong" {
 }
 
 test "each flip gets a rerun of its own, however many there are" {
-  example = samples.of("out 7\nout 8\nand r1, r1, 0x49\nout r1")
+  example = examples.of("out 7\nout 8\nand r1, r1, 0x49\nout r1")
   flips = List.filled_by(each(0, 1, 7, 8, 9, 30), bit => {
     Flip { cycle: bit / 10, register: 1, bit, is_vulnerable: true }
   })
@@ -63,19 +63,19 @@ test "each flip gets a rerun of its own, however many there are" {
 }
 
 test "samples reach every bit of the named registers at every moment, and no others" {
-  example = samples.of("mov r3, r15\nout r3")
+  example = examples.of("mov r3, r15\nout r3")
   flips = sample(example.program, example.run, 1500, 1)
   expect flips.all(flip => flip.register is 3 | 15)
   expect Set.of(flips).size == 2 * 2 * 32
 }
 
 test "there's nothing to sample in a program with no cycles or no registers" {
-  example = samples.of(each("", "out 1"))
+  example = examples.of(each("", "out 1"))
   expect sample(example.program, example.run, 10, 1).is_empty()
 }
 
 // Each of the `count` moments has to give one flip of each kind that a named register has then.
-fn expect_both_kinds(example: samples.Sample, flips: [Flip], count: Int) {
+fn expect_both_kinds(example: examples.Example, flips: [Flip], count: Int) {
   var named = Set<Int>(), moments = 0
   for instruction in example.program.code {
     instruction.each_register(register => { named.add(register) })
@@ -96,14 +96,14 @@ fn expect_both_kinds(example: samples.Sample, flips: [Flip], count: Int) {
 
 test "a moment at which every named register is wholly vulnerable gives no harmless flip" {
   seed = -167817894494493216
-  example = samples.generated(seed)
+  example = examples.generated(seed)
   flips = sample(example.program, example.run, 10, seed)
   expect_both_kinds(example, flips, 10)
   expect flips.count(flip => not flip.is_vulnerable) == 8
 }
 
 test "samples carry the analysis's verdicts, and end as a plain rerun does" (seed: Int) {
-  example = samples.generated(seed)
+  example = examples.generated(seed)
   history = example.history()
   trials = try_all(example.program, example.run, sample(example.program, example.run, 10, seed))
   expect_both_kinds(example, trials.map(trial => trial.flip), 10)

@@ -1,7 +1,7 @@
-import ./samples
+import ./examples
 
 // Returns the vulnerable bits of r1 before each cycle.
-fn history_of_r1(source: Str) -> List<Mask> { samples.of(source).history().map(masks => masks[1]) }
+fn history_of_r1(source: Str) -> List<Mask> { examples.of(source).history().map(masks => masks[1]) }
 
 test "a value is vulnerable from when it's written until its last use" {
   expect history_of_r1("mov r1, 5\nmov r2, 6\nout r1\nout r2") == [0, all_bits, all_bits, 0]
@@ -49,25 +49,26 @@ test "a flip that's copied to both sides of a mask is still caught" {
 }
 
 test "flipping any one harmless bit changes nothing" {
-  sample = samples.generated(each(0..25))
-  for cycle, masks in sample.history() {
+  example = examples.generated(each(0..25))
+  for cycle, masks in example.history() {
     for register in 0..7 {
       for bit in 0..32 {
         var flipped: Masks = [0; register_count]
         flipped[register] = 1 << bit
         if masks[register] & flipped[register] != 0 { continue }
-        expect sample.outputs_with_flips(cycle, flipped, sample.run.cycles.size)
-          == sample.run.outputs
+        expect example.outputs_with_flips(cycle, flipped, example.run.cycles.size)
+          == example.run.outputs
       }
     }
   }
 }
 
 test "flipping all of a moment's harmless bits at once changes nothing" (seed: Int) {
-  sample = samples.generated(seed)
-  for cycle, masks in sample.history() {
+  example = examples.generated(seed)
+  for cycle, masks in example.history() {
     var flipped = copy masks
     for edit mask in flipped { mask = ~mask }
-    expect sample.outputs_with_flips(cycle, flipped, sample.run.cycles.size) == sample.run.outputs
+    expect example.outputs_with_flips(cycle, flipped, example.run.cycles.size)
+      == example.run.outputs
   }
 }

@@ -1,7 +1,7 @@
 // These tests run the real main on a simulated machine.
 import server/scenarios { CommandResult, run_command, start_command, write_file }
 import ./reference
-import ./samples
+import ./examples
 
 const nibble = "mov r1, 0xab\nand r2, r1, 0x0f\nout r2\n"
 const countdown = "mov r1, 10\nagain: out r1\nsub r1, r1, 1\nbne r1, 0, again\n"
@@ -280,7 +280,7 @@ type Limit = Int where 0 <= it <= 8
 
 test "the printed times, scores and choice match a count of the verdicts" (seed: Int, limit: Limit)
     with scenarios {
-  example = samples.generated(seed)
+  example = examples.generated(seed)
   history = example.history()
   behavior = reference.run(example.source)
   with_tool(() => {
@@ -322,7 +322,7 @@ test "writing a mask or shift as arithmetic never changes a generated program's 
   source: SharedRegister,
 ) with scenarios {
   (d, a, power) = ("r{into}", "r{source}", 1 << distance)
-  program = samples.generated(seed).source
+  program = examples.generated(seed).source
   with_tool(() => {
     for (plain, arithmetic) in [
       ("and {d}, {a}, {power - 1}", "rem {d}, {a}, {power}"),
@@ -377,7 +377,7 @@ test "a harmless flip that did harm is named" {
 
 // The analysis is never wrong, so this stands in for main, and gives the check a wrong verdict.
 fn main_with_a_wrong_verdict() -> u8 {
-  example = samples.of(nibble) catch _ { panic("the example should run") }
+  example = examples.of(nibble) catch _ { panic("the example should run") }
   flips = [
     Flip { cycle: 0, register: 1, bit: 3, is_vulnerable: false },
     Flip { cycle: 1, register: 1, bit: 2, is_vulnerable: true },

@@ -1,6 +1,6 @@
 // These tests run the real main with --mission, on a simulated machine.
 import server/scenarios { CommandResult, run_command, write_file }
-import ./samples
+import ./examples
 
 const programs: List<(Text, Text)> = [
   ("word.asm", "mov r1, 7\nout r1\n"),
@@ -284,7 +284,7 @@ test "each run gets the flips that it would alone, whatever its count" (seed: In
 // The analysis is never wrong, so this stands in for main, and gives the check wrong verdicts.
 fn mission_with_wrong_verdicts() -> u8 {
   options = cli.read<Options>("mattered") catch error { return cli.report(error) }
-  example = samples.of("mov r1, 7\nout r1") catch _ { panic("the example should run") }
+  example = examples.of("mov r1, 7\nout r1") catch _ { panic("the example should run") }
   var findings = Findings {}
   for index, cycle in [0, 1, 1, 0] {
     flip = Flip { cycle, register: 1, bit: 3, is_vulnerable: false }
@@ -308,7 +308,7 @@ test "a harmless flip that did harm ends a mission with 4, and its line is named
 
 test "a mission of one run that happens once has that run's report" (seed: Int) with scenarios {
   with_programs(() => {
-    write_file("p.asm", samples.generated(seed).source)
+    write_file("p.asm", examples.generated(seed).source)
     options = "--bits --outputs --trace 5 --from 2 --samples 3 --seed {seed} -p 2"
     var lines = run_command("p.asm {options}").stdout.lines().map(line => "{line}")
     length: Text = lines[0].words().list()[3]
@@ -372,7 +372,7 @@ test "a setting may fill part of a table, or all of it" with scenarios {
 fn with_tables(seed: Int, words: [Text]) -> Text {
   var second: List<Text> = ["0xf0f0", "-1", "0x80000000"]
   for at, word in words { second[at] = word }
-  code = samples.generated(seed).source.lines()[1..].join("\n")
+  code = examples.generated(seed).source.lines()[1..].join("\n")
   "{code}\nfirst: .word 3\nsecond: .word {second[0]}\n.word {second[1]}, {second[2]}"
 }
 
@@ -451,7 +451,7 @@ test "--cover meets the share in each line, and any lower count of shields misse
   with_programs(() => {
     var text = ""
     for at, (seed, count) in runs {
-      write_file("{at}.asm", samples.generated(seed).source)
+      write_file("{at}.asm", examples.generated(seed).source)
       text.add("{at}.asm x{count}\n")
     }
 

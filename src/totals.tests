@@ -1,14 +1,14 @@
 import ./assembler
-import ./samples
+import ./examples
 
 type Runs = List<(Int, RunCount)> where it.size <= 4
 
 test "the totals match a count of each bit in each cycle, times each run's count" (runs: Runs) {
   var totals = Totals.new(), length = 0, vulnerable = [[0; 32]; 16]
   for (seed, count) in runs {
-    sample = samples.generated(seed)
+    example = examples.generated(seed)
     var scores = List.filled(16, 0)
-    for masks in sample.history() {
+    for masks in example.history() {
       length += count
       for register, mask in masks {
         for bit in 0..32 {
@@ -19,7 +19,7 @@ test "the totals match a count of each bit in each cycle, times each run's count
       }
     }
 
-    expect totals.add(sample.program, sample.run, count) == scores
+    expect totals.add(example.program, example.run, count) == scores
   }
 
   expect totals.length == length
@@ -33,7 +33,7 @@ test "a mission may take 1,000,000,000,000,000 cycles, and not one more" {
   source = "mov r1, 499999\nagain: sub r1, r1, 1\nbne r1, 0, again\nout r1"
   long = assembler.assemble(source).program
   run = recording.record(long, max_cycles: 1_000_000)
-  (empty, short) = (samples.of(""), samples.of("halt"))
+  (empty, short) = (examples.of(""), examples.of("halt"))
 
   var totals = Totals.new()
   _ = totals.add(long, run, 999_999_999)

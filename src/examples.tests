@@ -6,16 +6,16 @@ import ./liveness { Masks }
 import ./machine { Machine, Program }
 import ./recording { Run }
 
-pub data Sample { source: Text, program: Program, run: Run }
+pub data Example { source: Text, program: Program, run: Run }
 
-pub fn of(source: Str) -> Sample {
+pub fn of(source: Str) -> Example {
   program = assembler.assemble(source).program
-  Sample { source, program, run: recording.record(program, max_cycles: 1000) }
+  Example { source, program, run: recording.record(program, max_cycles: 1000) }
 }
 
 // Returns a program that goes twice around a loop of random instructions. They share r0 to r3 and
 // four words of memory, so that values often meet their own copies. It uses no register above r6.
-pub fn generated(seed: Int) -> Sample {
+pub fn generated(seed: Int) -> Example {
   var rng = random.new(seed), source = ".word 3, 0xf0f0, -1, 0x80000000\n"
   for number in 0..4 { source.add("mov r{number}, {constant(edit rng)}\n") }
   source.add("again:\n")
@@ -56,11 +56,18 @@ fn one_of(edit rng: Rng, choices: Str) -> Text {
 }
 
 // Returns the vulnerable bits before each cycle, in order of time.
-pub fn Sample.history(self) -> List<Masks> { liveness.history(@program, @run, 0, @run.cycles.size) }
+pub fn Example.history(self) -> List<Masks> {
+  liveness.history(@program, @run, 0, @run.cycles.size)
+}
 
 // Runs the program from the start, and flips the given bits just before one cycle. Returns its
 // outputs, or none if it crashes or goes past `max_cycles`.
-pub fn Sample.outputs_with_flips(self, cycle: Int, flipped: Masks, max_cycles: Int) -> List<Word>? {
+pub fn Example.outputs_with_flips(
+  self,
+  cycle: Int,
+  flipped: Masks,
+  max_cycles: Int,
+) -> List<Word>? {
   var state = Machine.new(@program), outputs = List<Word>(), now = 0
   while state.is_running(@program.code) {
     if now == max_cycles { return none }
