@@ -219,13 +219,11 @@ test "a generated program runs as its text says, if its lines end with CR or CR 
 }
 
 test "moving a program's data changes nothing, or is refused if it takes a target" (seed: Int) {
-  source = examples.generated(seed).source
-  expected = reference.run(source)
-  spread = source.replace(": ", ":\n")
-  lines = spread.lines()
-  (declaration, code) = (lines[0], lines[1..])
+  expected = reference.run(examples.generated(seed).source)
+  spread = examples.generated_code(seed).replace(": ", ":\n")
+  code = spread.lines()
   for at in 0..=code.size {
-    moved = "{code[..at].join("\n")}\n{declaration}\n{code[at..].join("\n")}"
+    moved = "{code[..at].join("\n")}\n{examples.generated_data}\n{code[at..].join("\n")}"
 
     // The labels just above the data now name it.
     first_label = (code[..at].find_last_where(line => not line.ends_with(":")) else -1) + 1

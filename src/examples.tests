@@ -13,10 +13,16 @@ pub fn of(source: Str) -> Example {
   Example { source, program, run: recording.record(program, max_cycles: 1000) }
 }
 
-// Returns a program that goes twice around a loop of random instructions. They share r0 to r3 and
-// four words of memory, so that values often meet their own copies. It uses no register above r6.
-pub fn generated(seed: Int) -> Example {
-  var rng = random.new(seed), source = ".word 3, 0xf0f0, -1, 0x80000000\n"
+// The words of data that `generated_code` works on, from address 0 on, and their declaration.
+pub const generated_words: List<Text> = ["3", "0xf0f0", "-1", "0x80000000"]
+pub const generated_data: Text = ".word {generated_words.join(", ")}"
+
+pub fn generated(seed: Int) -> Example { of("{generated_data}\n{generated_code(seed)}") }
+
+// Returns code that goes twice around a loop of random instructions. They share r0 to r3 and four
+// words of memory, so that values often meet their own copies. It uses no register above r6.
+pub fn generated_code(seed: Int) -> Text {
+  var rng = random.new(seed), source = ""
   for number in 0..4 { source.add("mov r{number}, {constant(edit rng)}\n") }
   source.add("again:\n")
   length = rng.between(1, 12)
@@ -24,7 +30,7 @@ pub fn generated(seed: Int) -> Example {
     source.add("line{line}: {instruction(edit rng, "line{rng.between(line + 1, length)}")}\n")
   }
 
-  of(source + "line{length}: add r5, r5, 1\nbltu r5, 2, again\nout r0\nhalt\nf: jmp r6")
+  source + "line{length}: add r5, r5, 1\nbltu r5, 2, again\nout r0\nhalt\nf: jmp r6"
 }
 
 fn instruction(edit rng: Rng, later_label: Str) -> Text {

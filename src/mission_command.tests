@@ -370,10 +370,10 @@ test "a setting may fill part of a table, or all of it" with scenarios {
 // Returns a generated program with its four words of data in two tables, and `words` in place of
 // those that the second one starts with. Both come after the code.
 fn with_tables(seed: Int, words: [Text]) -> Text {
-  var second: List<Text> = ["0xf0f0", "-1", "0x80000000"]
-  for at, word in words { second[at] = word }
-  code = examples.generated(seed).source.lines()[1..].join("\n")
-  "{code}\nfirst: .word 3\nsecond: .word {second[0]}\n.word {second[1]}, {second[2]}"
+  var values = copy examples.generated_words
+  for at, word in words { values[1 + at] = word }
+  "{examples.generated_code(seed)}\nfirst: .word {values[0]}\n"
+    + "second: .word {values[1]}\n.word {values[2..].join(", ")}"
 }
 
 // Returns the vulnerable and harmless times that --bits lists, from r0's lowest bit on.
@@ -385,7 +385,8 @@ fn bit_times(result: CommandResult) -> List<(Int, Int)> {
 }
 
 type Numbers = List<i32> where it.size <= 3
-type DrawnRun { program: Bool, count: mission.RunCount, numbers: Numbers }
+type DrawnProgram = cruise | landing
+type DrawnRun { program: DrawnProgram, count: mission.RunCount, numbers: Numbers }
 type DrawnRuns = List<DrawnRun> where 1 <= it.size <= 3
 
 test "a mission adds up what its programs give alone, with the settings in their sources" (
@@ -394,18 +395,18 @@ test "a mission adds up what its programs give alone, with the settings in their
   limit: Limit,
 ) with scenarios {
   with_programs(() => {
-    write_file("true.asm", with_tables(seeds.0, []))
-    write_file("false.asm", with_tables(seeds.1, []))
+    write_file("cruise.asm", with_tables(seeds.0, []))
+    write_file("landing.asm", with_tables(seeds.1, []))
     var text = "", times = List.filled(512, (0, 0)), scores = List.filled(16, 0)
     var summaries = List<Text>(), scores_by_run = List<List<Int>>()
     for at, run in runs {
       words = run.numbers.map(number => "{number}")
       settings = if words.is_empty() { "" } else { "second={words.join(",")}" }
-      text.add("{run.program}.asm x{run.count} {settings}\n")
+      text.add("{run.program.name}.asm x{run.count} {settings}\n")
 
-      source = with_tables(if run.program { seeds.0 } else { seeds.1 }, words)
+      source = with_tables(if run.program is :cruise { seeds.0 } else { seeds.1 }, words)
       alone = run_command("- --bits --outputs --samples 0", input: source)
-      summaries.push("Line {at + 1} ({run.program}.asm x{run.count}): {lines_of(alone)[0]}")
+      summaries.push("Line {at + 1} ({run.program.name}.asm x{run.count}): {lines_of(alone)[0]}")
       scores_by_run.push(List.filled(16, 0))
       for bit, (vulnerable, harmless) in bit_times(alone) {
         times[bit] = (times[bit].0 + run.count * vulnerable, times[bit].1 + run.count * harmless)
