@@ -9,7 +9,8 @@ fn refusal(source: Str) -> Text {
   ""
 }
 
-fn doubt_about(label: Str) -> Text {
+// The error for a label in doubt.
+pub fn doubt_about(label: Str) -> Text {
   "'{label}' could mark the end of the data or name code; write '{label}: .space 0' for the end of "
     + "the data, or put the label on its instruction's line for code"
 }

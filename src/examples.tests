@@ -6,6 +6,19 @@ import ./liveness { Masks }
 import ./machine { Machine, Program }
 import ./recording { Run }
 
+pub const nibble = "mov r1, 0xab\nand r2, r1, 0x0f\nout r2\n"
+pub const countdown = "mov r1, 10\nagain: out r1\nsub r1, r1, 1\nbne r1, 0, again\n"
+
+// Adds up the words from the label `tab` to the label `tab_end`, which the test has to declare.
+pub const table_sum = """
+  mov r1, tab
+  loop: load r2, [r1]
+  add r3, r3, r2
+  add r1, r1, 1
+  bltu r1, tab_end, loop
+  out r3
+  """
+
 pub data Example { source: Text, program: Program, run: Run }
 
 pub fn of(source: Str) -> Example {

@@ -1,30 +1,15 @@
 // These tests run the real main on a simulated machine.
 import server/scenarios { CommandResult, run_command, start_command, write_file }
+import ./command/harness { ShieldLimit, expected_choice, lines_of, refused, with_tool }
 import ./reference
-import ./examples
-
-const nibble = "mov r1, 0xab\nand r2, r1, 0x0f\nout r2\n"
-const countdown = "mov r1, 10\nagain: out r1\nsub r1, r1, 1\nbne r1, 0, again\n"
-
-fn with_tool(scene: fn()) {
-  files = [("nibble", nibble), ("countdown", countdown)]
-  scenarios.run(main, autostart: false, files: files.map(x => (x.0, x.1.bytes)), scene)
-}
-
-// Returns the report's lines, with single spaces between their columns.
-fn report_lines(arguments: Str, input: Str = "") -> List<Text> {
-  run_command(arguments, input: input).stdout.lines().map(line => line.words().list().join(" "))
-}
-
-fn refused(exit_code: u8, message: Str) -> CommandResult {
-  CommandResult { exit_code, stderr: "mattered: {message}\n" }
-}
+import ./examples { table_sum }
 
 test "the report begins with the run's length and outputs" with scenarios {
   with_tool(() => {
-    expect run_command("nibble").stdout.starts_with("The run took 3 cycles and gave 1 output: 11\n")
-    expect run_command("countdown").stdout.contains("10 outputs: 10 9 8 7 6 5 4 3 ...\n")
-    expect run_command("countdown --outputs").stdout.contains(": 10 9 8 7 6 5 4 3 2 1\n")
+    expect run_command("nibble.asm").stdout
+      .starts_with("The run took 3 cycles and gave 1 output: 11\n")
+    expect run_command("countdown.asm").stdout.contains("10 outputs: 10 9 8 7 6 5 4 3 ...\n")
+    expect run_command("countdown.asm --outputs").stdout.contains(": 10 9 8 7 6 5 4 3 2 1\n")
     expect run_command("-", input: "\u{feff}halt\r\n").stdout
       .contains("1 cycle and gave 0 outputs.")
   })
@@ -32,13 +17,13 @@ test "the report begins with the run's length and outputs" with scenarios {
 
 test "the report scores each register, and protects the best" with scenarios {
   with_tool(() => {
-    lines = report_lines("nibble -p 1")
+    lines = lines_of(run_command("nibble.asm -p 1"))
     expect lines.has("r0 0 96 0.0% ........ ........ ........ ........")
     expect lines.has("r1 4 92 4.1% ........ ........ ........ ....3333")
     expect lines.has("r2 32 64 33.3% 33333333 33333333 33333333 33333333 protect")
     expect lines.has("Protect r2. That covers 32 of 36 vulnerable bit-cycles (88.8%).")
-    expect run_command("nibble -p 99").stdout.contains("Protect r2, r1. That covers 36 of 36")
-    expect run_command("nibble -p 0").stdout.contains("Protect nothing. That covers 0 of 36")
+    expect run_command("nibble.asm -p 99").stdout.contains("Protect r2, r1. That covers 36 of 36")
+    expect run_command("nibble.asm -p 0").stdout.contains("Protect nothing. That covers 0 of 36")
     expect run_command("-", input: "out r3").stdout.contains("100.0%  ######## ########")
     expect run_command("-", input: "halt").stdout.contains("nothing needs protection")
   })
@@ -47,7 +32,8 @@ test "the report scores each register, and protects the best" with scenarios {
 test "shares and tenths round down, and only a whole run is shown as always" with scenarios {
   with_tool(() => {
     // Of 2,000 cycles, r1 is vulnerable in the first one, and r2 in all but the last.
-    lines = report_lines("- --samples 0", "out r1\n" + "out r2\n".repeat(1998) + "halt")
+    source = "out r1\n" + "out r2\n".repeat(1998) + "halt"
+    lines = lines_of(run_command("- --samples 0", input: source))
     expect lines.has("r1 32 63,968 0.0% 00000000 00000000 00000000 00000000 protect")
     expect lines.has("r2 63,968 32 99.9% 99999999 99999999 99999999 99999999 protect")
   })
@@ -93,7 +79,7 @@ test "a mask that's written as a remainder gets the same shields" with scenarios
   with_tool(() => {
     mask = each("and r3, r1, 255", "rem r3, r1, 256")
     source = "mov r1, 0x1234\nmov r4, 0\nmov r4, 0\nmov r2, 7\n{mask}\nout r2\nout r3\n"
-    lines = report_lines("- --cover 50 --samples 0 --trace 1 --from 4", source)
+    lines = lines_of(run_command("- --cover 50 --samples 0 --trace 1 --from 4", input: source))
     expect lines[0] == "The run took 7 cycles and gave 2 outputs: 7 52"
     expect lines.has("r1 32 192 14.2% ........ ........ ........ 55555555")
     expect lines.has("Protect r2, r3. That covers 128 of 160 vulnerable bit-cycles (80.0%).")
@@ -106,7 +92,7 @@ test "arithmetic by a constant power of two needs only the bits that it keeps" w
     source = "mov r1, 0x12345678\ndiv r2, r1, 0x10000\nmov r3, 0xabcd\nmul r4, 0x1000000, r3\n"
       + "mov r5, 5\nmul r6, r5, -2147483648\nmov r7, 9\nrem r8, r7, 1\n"
       + "out r2\nout r4\nout r6\nout r8\n"
-    lines = report_lines("- --samples 0", source)
+    lines = lines_of(run_command("- --samples 0", input: source))
     expect lines[0] == "The run took 12 cycles and gave 4 outputs: 4660 3439329280 2147483648 0"
     expect lines.has("r1 16 368 4.1% 00000000 00000000 ........ ........")
     expect lines.has("r3 8 376 2.0% ........ ........ ........ 00000000")
@@ -122,7 +108,7 @@ test "any other division needs every bit" with scenarios {
   with_tool(() => {
     source = "mov r1, 1000\nrem r2, r1, 255\nmov r3, 1000\nmov r4, 256\nrem r5, r3, r4\n"
       + "mov r6, 8\ndiv r7, 256, r6\nmov r8, 3\nrem r9, r8, 0\nout r2\nout r5\nout r7\nout r9\n"
-    lines = report_lines("- --samples 0", source)
+    lines = lines_of(run_command("- --samples 0", input: source))
     expect lines[0] == "The run took 13 cycles and gave 4 outputs: 235 232 32 3"
     expect lines.has("r3 64 352 15.3% 11111111 11111111 11111111 11111111")
     for register in [1, 4, 6, 8] {
@@ -148,7 +134,7 @@ test "a share outside 1 to 100, or one with a count of shields, is a bad option"
     ("-p 0 --cover 50 --mission", "--cover can't be used with -p or --protect"),
   )
   with_tool(() => {
-    expect run_command("nibble {options}") == refused(2, "{message} (see --help)")
+    expect run_command("nibble.asm {options}") == refused(2, "{message} (see --help)")
   })
 }
 
@@ -164,22 +150,22 @@ test "an option that's given twice is refused, however it's written" with scenar
     ("--samples 5 --samples 1000001", "--samples"),
   )
   with_tool(() => {
-    expect run_command("nibble {options}") == refused(2, "{name} was given twice (see --help)")
+    expect run_command("nibble.asm {options}") == refused(2, "{name} was given twice (see --help)")
   })
 }
 
 test "of the options in the help, just those with no value may be given twice" with scenarios {
   with_tool(() => {
     var with_values = 0
-    for line in report_lines("--help")
+    for line in lines_of(run_command("--help"))
         .filter(line => line.starts_with("-") and line != "-h, --help") {
       [name, next, ..] = line.trim_prefix("-p, ").words().list() else panic("no help for '{line}'")
       if next == "N" or next == "P" {
         with_values += 1
-        expect run_command("nibble {name} 5 {name} 5")
+        expect run_command("nibble.asm {name} 5 {name} 5")
           == refused(2, "{name} was given twice (see --help)")
       } else {
-        expect run_command("nibble {name} {name}") == run_command("nibble {name}")
+        expect run_command("nibble.asm {name} {name}") == run_command("nibble.asm {name}")
       }
     }
 
@@ -189,7 +175,7 @@ test "of the options in the help, just those with no value may be given twice" w
 
 test "the help gives --cover, and the default that it replaces" with scenarios {
   with_tool(() => {
-    lines = report_lines("--help")
+    lines = lines_of(run_command("--help"))
     expect lines.has("-p, --protect N how many registers can be shielded (4 by default)")
     expect lines.any(line => line.starts_with("--cover P ") and line.ends_with("(1 to 100)"))
   })
@@ -198,7 +184,7 @@ test "the help gives --cover, and the default that it replaces" with scenarios {
 test "the help says that --cover goes by score, and doesn't promise the fewest shields"
     with scenarios {
   with_tool(() => {
-    lines = report_lines("--help")
+    lines = lines_of(run_command("--help"))
     expect lines.any(
       line => line.starts_with("--cover P ") and line.contains("highest scores first")
     )
@@ -208,7 +194,7 @@ test "the help says that --cover goes by score, and doesn't promise the fewest s
 
 test "--bits lists both times for every bit" with scenarios {
   with_tool(() => {
-    rows = report_lines("nibble --bits")
+    rows = lines_of(run_command("nibble.asm --bits"))
       .filter(line => line.starts_with("r") and line.words().count() == 4)
     expect rows.size == 1 + 16 * 32
     for row in ["r0 0 0 3", "r1 3 1 2", "r1 4 0 3", "r2 31 1 2", "r15 31 0 3"] {
@@ -225,9 +211,10 @@ test "--trace lists the cycles that were asked for" with scenarios {
       ("--trace 1 --from 1", [false, true, false]),
       ("--trace 9223372036854775807 --from 1", [false, true, true]),
     )
-    lines = report_lines("nibble {options}")
+    lines = lines_of(run_command("nibble.asm {options}"))
     expect cycles.map(cycle => lines.has(cycle)) == listed
-    expect report_lines("nibble --trace 1 --from 3").has("The run has no cycle 3 to trace.")
+    expect lines_of(run_command("nibble.asm --trace 1 --from 3"))
+      .has("The run has no cycle 3 to trace.")
   })
 }
 
@@ -263,7 +250,7 @@ test "a trace that starts past the run's end says so, and the report goes on" wi
     source = "div r1, 7, 0\nout r1\nrem r1, 7, 0\nout r1\nsar r1, -16, 2\nout r1\nshl r1, 1, 33\n"
       + "out r1\nblt -1, 0, signed\nout 99\nsigned: bltu -1, 0, end\n"
       + "out 1\nout 2\nout 3\nout 4\nout 5\nend:\n"
-    lines = report_lines("- --outputs --samples 0 --trace 1 --from 15", source)
+    lines = lines_of(run_command("- --outputs --samples 0 --trace 1 --from 15", input: source))
     expect lines[0]
       == "The run took 15 cycles and gave 9 outputs: 4294967295 7 4294967292 2 1 2 3 4 5"
     expect lines.last_items(5) == [
@@ -276,15 +263,16 @@ test "a trace that starts past the run's end says so, and the report goes on" wi
   })
 }
 
-type Limit = Int where 0 <= it <= 8
-
-test "the printed times, scores and choice match a count of the verdicts" (seed: Int, limit: Limit)
-    with scenarios {
+test "the printed times, scores and choice match a count of the verdicts" (
+  seed: Int,
+  limit: ShieldLimit,
+) with scenarios {
   example = examples.generated(seed)
   history = example.history()
   behavior = reference.run(example.source)
   with_tool(() => {
-    lines = report_lines("- --bits --outputs --samples 0 -p {limit}", example.source)
+    lines =
+      lines_of(run_command("- --bits --outputs --samples 0 -p {limit}", input: example.source))
     expect lines[0].starts_with("The run took {behavior.length} cycles ")
     expect lines[0].ends_with(": " + behavior.outputs.map(word => "{word}").join(" "))
 
@@ -297,18 +285,14 @@ test "the printed times, scores and choice match a count of the verdicts" (seed:
       }
     }
 
-    ranked = List.filled_by(16, register => register).sorted_by(register => -scores[register])
-    chosen = ranked.first_items(limit).filter(register => scores[register] > 0)
+    choice = expected_choice(scores, limit)
     for register, score in scores {
       start = "r{register} {score.with_commas()} {(32 * behavior.length - score).with_commas()} "
       row = lines.first_where(line => line.starts_with(start) and line.contains("%"))
-      expect row?.ends_with(" protect") == chosen.has(register)
+      expect row?.ends_with(" protect") == choice.registers.has(register)
     }
 
-    names = if limit == 0 { "nothing" } else { chosen.map(register => "r{register}").join(", ") }
-    covered = chosen.sum(register => scores[register]).with_commas()
-    summary = "Protect {names}. That covers {covered} of {scores.sum().with_commas()} "
-    expect lines.any(line => line.starts_with(summary))
+    expect lines.any(line => line.starts_with(choice.summary))
   })
 }
 
@@ -341,27 +325,29 @@ test "writing a mask or shift as arithmetic never changes a generated program's 
 
 test "the report ends with what the sampled flips did" with scenarios {
   with_tool(() => {
-    result = run_command("nibble --samples 20")
+    result = run_command("nibble.asm --samples 20")
     expect result.exit_code == 0
     expect result.stdout.contains("harmless       20         20             0        0        0\n")
     expect run_command("- --samples 7", input: "out r1").stdout
       .ends_with("vulnerable      7          0             7        0        0\n")
-    expect run_command("nibble --samples 0").stdout
+    expect run_command("nibble.asm --samples 0").stdout
       .ends_with("No bits were flipped to check this.\n")
-    expect run_command("countdown --seed 5") == run_command("countdown --seed 5")
-    expect run_command("countdown --seed 5") != run_command("countdown --seed 6")
+    expect run_command("countdown.asm --seed 5") == run_command("countdown.asm --seed 5")
+    expect run_command("countdown.asm --seed 5") != run_command("countdown.asm --seed 6")
   })
 }
 
 test "a flip that sends a load outside the data is counted as a crash" with scenarios {
   with_tool(() => {
-    expect report_lines("- --samples 6 --seed 9", ".word 0\nload r2, [r1]\n").last_items(5) == [
-      "Checked by flipping one bit in each of 12 reruns:",
-      "",
-      "marked flips unchanged wrong output crashed overran",
-      "harmless 6 6 0 0 0",
-      "vulnerable 6 0 0 6 0",
-    ]
+    expect lines_of(run_command("- --samples 6 --seed 9", input: ".word 0\nload r2, [r1]\n"))
+        .last_items(5)
+      == [
+        "Checked by flipping one bit in each of 12 reruns:",
+        "",
+        "marked flips unchanged wrong output crashed overran",
+        "harmless 6 6 0 0 0",
+        "vulnerable 6 0 0 6 0",
+      ]
   })
 }
 
@@ -377,7 +363,7 @@ test "a harmless flip that did harm is named" {
 
 // The analysis is never wrong, so this stands in for main, and gives the check a wrong verdict.
 fn main_with_a_wrong_verdict() -> u8 {
-  example = examples.of(nibble) catch _ { panic("the example should run") }
+  example = examples.of(examples.nibble) catch _ { panic("the example should run") }
   flips = [
     Flip { cycle: 0, register: 1, bit: 3, is_vulnerable: false },
     Flip { cycle: 1, register: 1, bit: 2, is_vulnerable: true },
@@ -424,15 +410,6 @@ test "a program with no instruction gets no report, but a lone halt does" with s
   })
 }
 
-const table_sum = """
-  mov r1, tab
-  loop: load r2, [r1]
-  add r3, r3, r2
-  add r1, r1, 1
-  bltu r1, tab_end, loop
-  out r3
-  """
-
 test "a label that may end the data or start the code isn't taken for a number" with scenarios {
   with_tool(() => {
     (source, line_number, label) = each(
@@ -445,12 +422,8 @@ test "a label that may end the data or start the code isn't taken for a number" 
         "buf_end",
       ),
     )
-    expect run_command("-", input: source) == refused(
-      1,
-      "-:{line_number}: '{label}' could mark the end of the data or name code; "
-        + "write '{label}: .space 0' for the end of the data, "
-        + "or put the label on its instruction's line for code",
-    )
+    expect run_command("-", input: source)
+      == refused(1, "-:{line_number}: {assembler.doubt_about(label)}")
   })
 }
 
@@ -458,7 +431,7 @@ test "an empty .space marks the end of a table" with scenarios {
   with_tool(() => {
     declaration = "tab: .word 5, 6, 7\ntab_end: .space 0"
     source = each("{declaration}\n{table_sum}\n", "{table_sum}\n{declaration}\n")
-    lines = report_lines("- --samples 0", source)
+    lines = lines_of(run_command("- --samples 0", input: source))
     expect lines[0] == "The run took 14 cycles and gave 1 output: 18"
     expect lines.has("r1 384 64 85.7% 88888888 88888888 88888888 88888888 protect")
     expect lines.has("Protect r3, r1, r2. That covers 928 of 928 vulnerable bit-cycles (100.0%).")
@@ -469,7 +442,7 @@ test "a label in doubt may be unused or a target, and one before data names it" 
   with_tool(() => {
     source = "pad: .word 9\nunused:\nstart:\nadd r1, r1, 1\nbltu r1, 2, start\n"
       + "mov r2, msg\nload r3, [r2]\nout r3\nhalt\nmsg:\n.word 42\n"
-    lines = report_lines("- --samples 0", source)
+    lines = lines_of(run_command("- --samples 0", input: source))
     expect lines[0] == "The run took 8 cycles and gave 1 output: 42"
     expect lines.has("Protect r1, r2, r3. That covers 192 of 192 vulnerable bit-cycles (100.0%).")
   })
@@ -477,7 +450,7 @@ test "a label in doubt may be unused or a target, and one before data names it" 
 
 test "a CR alone ends a comment and its line" with scenarios {
   with_tool(() => {
-    lines = report_lines("- --samples 0 --trace 2", "mov r1, 1 ; one\rout r1\r")
+    lines = lines_of(run_command("- --samples 0 --trace 2", input: "mov r1, 1 ; one\rout r1\r"))
     expect lines[0] == "The run took 2 cycles and gave 1 output: 1"
     expect lines.has("0 1 mov r1, 1")
     expect lines.has("1 2 out r1 r1=ffffffff")
@@ -524,7 +497,7 @@ test "the kind of line ending never changes the report or an error" (lines: Line
 test "a missing file or a bad option is refused" with scenarios {
   with_tool(() => {
     expect run_command("x") == refused(2, "\"x\": no such file or folder")
-    expect run_command("nibble --max-cycles -1").exit_code == 2
+    expect run_command("nibble.asm --max-cycles -1").exit_code == 2
     expect run_command("--help").stdout.contains("usage")
   })
 }
@@ -542,22 +515,23 @@ test "a number of samples outside 0 to 1,000,000 is refused before the program r
 test "up to 1,000,000 samples are allowed, as the help says" with scenarios {
   with_tool(() => {
     expect run_command("- --samples 1000000", input: "halt").exit_code == 0
-    expect report_lines("--help")
+    expect lines_of(run_command("--help"))
       .any(line => line.starts_with("--samples N ") and line.contains("(0 to 1000000)"))
   })
 }
 
 test "other bad options aren't blamed on the limit on samples" with scenarios {
   with_tool(() => {
-    expect run_command("nibble --samples many")
+    expect run_command("nibble.asm --samples many")
       == refused(2, "--samples has to be an integer (see --help)")
-    expect run_command("nibble --trace -1") == refused(2, "--trace: can't be negative (see --help)")
+    expect run_command("nibble.asm --trace -1")
+      == refused(2, "--trace: can't be negative (see --help)")
   })
 }
 
 test "a reader that goes away ends the tool with 141" with scenarios {
   with_tool(() => {
-    process = start_command("nibble")
+    process = start_command("nibble.asm")
     process.close_output()
     expect process.wait_for_exit(1m) == 141
   })

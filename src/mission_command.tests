@@ -1,11 +1,11 @@
 // These tests run the real main with --mission, on a simulated machine.
 import server/scenarios { CommandResult, run_command, write_file }
-import ./examples
+import ./command/harness { ShieldLimit, expected_choice, lines_of, refused, with_tool }
+import ./examples { table_sum }
 
 const programs: List<(Text, Text)> = [
   ("word.asm", "mov r1, 7\nout r1\n"),
   ("byte.asm", "mov r2, 0x1234\nand r3, r2, 0xf\nand r2, r2, 0xff\nadd r2, r2, r3\nout r2\n"),
-  ("countdown.asm", "mov r1, 10\nagain: out r1\nsub r1, r1, 1\nbne r1, 0, again\n"),
   ("long.asm", "mov r1, 499999\nagain: sub r1, r1, 1\nbne r1, 0, again\nout r1\n"),
   ("idle.asm", "halt\n"),
   ("empty.asm", ""),
@@ -25,18 +25,9 @@ const programs: List<(Text, Text)> = [
   ("fly/lib/idle.asm", "halt\n"),
 ]
 
-fn with_programs(scene: fn()) {
-  scenarios.run(main, autostart: false, files: programs.map(x => (x.0[..], x.1.bytes)), scene)
-}
-
 fn run_mission(text: Str, options: Str = "", file: Str = "m.txt") -> CommandResult {
   write_file(file, text)
   run_command("--mission {file} {options}")
-}
-
-// Returns the report's lines, with single spaces between their columns.
-fn lines_of(result: CommandResult) -> List<Text> {
-  result.stdout.lines().map(line => line.words().list().join(" "))
 }
 
 test "the shields are chosen for the whole mission, and a rare run may get none" with scenarios {
@@ -67,7 +58,7 @@ test "the shields are chosen for the whole mission, and a rare run may get none"
     No bits were flipped to check this.
 
     """
-  with_programs(() => {
+  with_tool(programs, () => {
     expect run_mission(
       "; cruise\nbyte.asm\n\nword.asm x1000 ; far more often\n",
       "-p 1 --samples 0",
@@ -76,7 +67,7 @@ test "the shields are chosen for the whole mission, and a rare run may get none"
 }
 
 test "a mission's report has its sections in order" with scenarios {
-  with_programs(() => {
+  with_tool(programs, () => {
     write_file("p.asm", "v: .word 0\nload r1, [v]\nbeq r1, 0, end\nout 1\nend:\n")
     result = run_mission("; one run\np.asm x3 v=0x14\n", "--bits --trace 9 --samples 0")
     expect lines_of(result).filter(line => not line.is_empty() and not line.starts_with("r")) == [
@@ -98,7 +89,7 @@ test "a mission's report has its sections in order" with scenarios {
 }
 
 test "a run with nothing vulnerable says so, unless they all have nothing" with scenarios {
-  with_programs(() => {
+  with_tool(programs, () => {
     expect run_mission("idle.asm\nword.asm", "-p 0").stdout
       .contains("(0.0%).\nLine 1: nothing vulnerable.\nLine 2: 0.0% covered.\n")
 
@@ -111,7 +102,7 @@ test "a run with nothing vulnerable says so, unless they all have nothing" with 
 }
 
 test "--cover covers every line's run, however rare" with scenarios {
-  with_programs(() => {
+  with_tool(programs, () => {
     text = "often.asm x100\nrare.asm v=5\nnothing.asm x3\n"
     result = run_mission(text, "--cover 80 --samples 0")
     expect lines_of(result).last_items(6)[..4] == [
@@ -130,13 +121,13 @@ test "--cover leaves out a register that no run needs, unless it outscores a cho
     (1, "Protect r1, r3. That covers 128 of 160 vulnerable bit-cycles (80.0%)."),
     (2, "Protect r1, r2, r3. That covers 288 of 288 vulnerable bit-cycles (100.0%)."),
   )
-  with_programs(() => {
+  with_tool(programs, () => {
     expect lines_of(run_mission("often.asm x{count}\nrare.asm", "--cover 75")).has(summary)
   })
 }
 
 test "--cover takes all sixteen shields if a rare run needs the lowest score" with scenarios {
-  with_programs(() => {
+  with_tool(programs, () => {
     write_file("most.asm", List.filled_by(15, register => "out r{register}").join("\n"))
     write_file("last.asm", "out r15")
     lines = lines_of(run_mission("most.asm x100\nlast.asm", "--cover 10 --samples 0"))
@@ -145,7 +136,7 @@ test "--cover takes all sixteen shields if a rare run needs the lowest score" wi
 }
 
 test "a program is found from the mission's folder, or for -, the current one" with scenarios {
-  with_programs(() => {
+  with_tool(programs, () => {
     write_file("-", "out 3")
     lines =
       lines_of(run_mission("\u{feff}word.asm\n../word.asm\n./lib/idle.asm", file: "fly/m.txt"))
@@ -170,7 +161,7 @@ test "a report escapes control characters in a file's name, as an error does" wi
     ("é.asm", "é.asm"),
     ("\{\"a\\b\"}.asm", "\{\"a\\b\"}.asm"),
   )
-  with_programs(() => {
+  with_tool(programs, () => {
     write_file(file, "mov r1, 7\nout r1\n")
     expect run_mission("{file} x2").stdout
       .starts_with("Line 1 ({shown} x2): The run took 2 cycles and gave 1 output: 7\nThe mission ")
@@ -183,7 +174,7 @@ test "a report escapes control characters in a file's name, as an error does" wi
 test "no control character in a mission or its program reaches the terminal" with scenarios {
   code = each(List.filled_by(32, at => at) + List.filled_by(33, at => 0x7f + at))
   control = "{Char(u8(code))}"
-  with_programs(() => {
+  with_tool(programs, () => {
     for (file, source) in [
       ("a{control}.asm", "out r1"),
       ("p.asm", "out{control}r1"),
@@ -200,7 +191,7 @@ test "no control character in a mission or its program reaches the terminal" wit
 }
 
 test "--outputs and --max-cycles apply to each run, whatever its count" with scenarios {
-  with_programs(() => {
+  with_tool(programs, () => {
     text = "countdown.asm x9\ncountdown.asm"
     expect run_mission(text, "--max-cycles 31").stdout.count(": 10 9 8 7 6 5 4 3 ...\n") == 2
     expect run_mission(text, "--outputs").stdout.count(": 10 9 8 7 6 5 4 3 2 1\n") == 2
@@ -212,7 +203,7 @@ test "--outputs and --max-cycles apply to each run, whatever its count" with sce
 }
 
 test "the longest mission is reported exactly, and a longer one is refused" with scenarios {
-  with_programs(() => {
+  with_tool(programs, () => {
     lines = lines_of(run_mission("long.asm x1000000000\n", "--samples 0"))
     expect lines[1] == "The mission takes 1,000,000,000,000,000 cycles."
     all = "31,999,968,000,000,000"
@@ -232,7 +223,7 @@ test "a bad line gets no report, even after a good one" with scenarios {
     ("pick.asm index=3", 1, "pick.asm:4: cycle 1 used address 3, outside the data"),
     ("lost.asm x2", 2, "\"lost.asm\": no such file or folder"),
   )
-  with_programs(() => {
+  with_tool(programs, () => {
     expect run_mission("word.asm\n{line}\nword.asm") == refused(u8(exit_code), "m.txt:2: {message}")
   })
 }
@@ -240,7 +231,7 @@ test "a bad line gets no report, even after a good one" with scenarios {
 test "a program with no instruction doesn't meet --cover, whatever its line sets" with scenarios {
   (file, rest) =
     each(("empty.asm", ""), ("table.asm", "x5"), ("table.asm", "tab=3"), ("empty.asm", "tab=3"))
-  with_programs(() => {
+  with_tool(programs, () => {
     write_file("table.asm", "; the code was lost\ntab: .word 1, 2\n")
     expect run_mission("word.asm\n{file} {rest}\n", "--cover 100")
       == refused(1, "m.txt:2: {file}: the program has no instruction")
@@ -248,7 +239,7 @@ test "a program with no instruction doesn't meet --cover, whatever its line sets
 }
 
 test "a mission that's empty or missing gets no report" with scenarios {
-  with_programs(() => {
+  with_tool(programs, () => {
     expect run_mission(each("", "; word.asm\n\n"))
       == refused(1, "m.txt: a mission needs at least one run")
     expect run_command("--mission x") == refused(2, "\"x\": no such file or folder")
@@ -261,7 +252,7 @@ fn flip_counts(result: CommandResult) -> List<Int> {
 }
 
 test "the table of flips adds up each kind of harm in all the lines" with scenarios {
-  with_programs(() => {
+  with_tool(programs, () => {
     write_file("say.asm", "out r1\n")
     write_file("fetch.asm", ".word 0\nload r2, [r1]\n")
     write_file("wait.asm", "spin: bne r1, 0, spin\n")
@@ -272,7 +263,7 @@ test "the table of flips adds up each kind of harm in all the lines" with scenar
 }
 
 test "each run gets the flips that it would alone, whatever its count" (seed: Int) with scenarios {
-  with_programs(() => {
+  with_tool(programs, () => {
     options = "--samples 9 --seed {seed}"
     first = flip_counts(run_command("countdown.asm {options}"))
     second = flip_counts(run_command("byte.asm {options}"))
@@ -307,7 +298,7 @@ test "a harmless flip that did harm ends a mission with 4, and its line is named
 }
 
 test "a mission of one run that happens once has that run's report" (seed: Int) with scenarios {
-  with_programs(() => {
+  with_tool(programs, () => {
     write_file("p.asm", examples.generated(seed).source)
     options = "--bits --outputs --trace 5 --from 2 --samples 3 --seed {seed} -p 2"
     var lines = run_command("p.asm {options}").stdout.lines().map(line => "{line}")
@@ -320,7 +311,7 @@ test "a mission of one run that happens once has that run's report" (seed: Int) 
 }
 
 test "--trace needs a mission of one run, which may happen many times" with scenarios {
-  with_programs(() => {
+  with_tool(programs, () => {
     expect lines_of(run_mission("; one\nword.asm x50\n\n", "--trace 9"))
       .has("1 2 out r1 r1=ffffffff")
     expect run_mission("word.asm\nword.asm", "--trace 0 --from 1").exit_code == 0
@@ -330,7 +321,7 @@ test "--trace needs a mission of one run, which may happen many times" with scen
 }
 
 test "neither a setting nor a store carries over to another line" with scenarios {
-  with_programs(() => {
+  with_tool(programs, () => {
     text = "gate.asm x2 mask=-1 value=0b101\r\ngate.asm\rlib/idle.asm\tx3\n"
     lines = lines_of(run_mission(text, "-p 2 --samples 0", file: "fly/m.txt"))
     expect lines[..4] == [
@@ -352,7 +343,7 @@ test "neither a setting nor a store carries over to another line" with scenarios
 }
 
 test "a setting may fill part of a table, or all of it" with scenarios {
-  with_programs(() => {
+  with_tool(programs, () => {
     text = "sum.asm tab=10\nsum.asm x4 tab=1,2,3\n"
     lines = lines_of(run_command("--mission - --samples 0", input: text))
     expect lines[..3] == [
@@ -392,9 +383,9 @@ type DrawnRuns = List<DrawnRun> where 1 <= it.size <= 3
 test "a mission adds up what its programs give alone, with the settings in their sources" (
   seeds: (Int, Int),
   runs: DrawnRuns,
-  limit: Limit,
+  limit: ShieldLimit,
 ) with scenarios {
-  with_programs(() => {
+  with_tool(programs, () => {
     write_file("cruise.asm", with_tables(seeds.0, []))
     write_file("landing.asm", with_tables(seeds.1, []))
     var text = "", times = List.filled(512, (0, 0)), scores = List.filled(16, 0)
@@ -422,14 +413,12 @@ test "a mission adds up what its programs give alone, with the settings in their
     expect lines[runs.size] == "The mission takes {(times[0].0 + times[0].1).with_commas()} cycles."
     expect bit_times(result) == times
 
-    ranked = List.filled_by(16, register => register).sorted_by(register => -scores[register])
-    chosen = ranked.first_items(limit).filter(register => scores[register] > 0)
-    names = if limit == 0 { "nothing" } else { chosen.map(register => "r{register}").join(", ") }
-    covered = chosen.sum(register => scores[register]).with_commas()
-    summary = "Protect {names}. That covers {covered} of {scores.sum().with_commas()} "
-    protect_at = lines.find_where(line => line.starts_with(summary)) else panic("no '{summary}'")
+    choice = expected_choice(scores, limit)
+    protect_at =
+      lines.find_where(line => line.starts_with(choice.summary)) else panic("no '{choice.summary}'")
+
     for at, own in scores_by_run {
-      tenths = 1000 * chosen.sum(register => own[register]) / own.sum()
+      tenths = 1000 * choice.registers.sum(register => own[register]) / own.sum()
       expect lines[protect_at + 1 + at] == "Line {at + 1}: {tenths / 10}.{tenths % 10}% covered."
     }
   })
@@ -449,7 +438,7 @@ test "--cover meets the share in each line, and any lower count of shields misse
   runs: DrawnPrograms,
   percent: Percent,
 ) with scenarios {
-  with_programs(() => {
+  with_tool(programs, () => {
     var text = ""
     for at, (seed, count) in runs {
       write_file("{at}.asm", examples.generated(seed).source)

@@ -2,16 +2,16 @@ import ./assembler
 import ./injection { Flip }
 import ./recording
 
-// Returns the table's rows, after its heading, with single spaces between their columns.
-fn rows_of(table: Str) -> List<Text> {
-  table.lines()[4..].map(line => line.words().list().join(" "))
+// Returns the lines, with single spaces between their columns.
+pub fn single_spaced_lines(text: Str) -> List<Text> {
+  text.lines().map(line => line.words().list().join(" "))
 }
 
 test "a trace follows jumps, and lists every register that has a vulnerable bit" {
   source = "jmp last\nback: and r1, r15, 0x60\n\nout r1\nout r0\nhalt\nlast: jmp back"
   assembly = assembler.assemble(source)
   run = recording.record(assembly.program, max_cycles: 10)
-  expect rows_of(trace_table(assembly, run, first: 1, count: 10)) == [
+  expect single_spaced_lines(trace_table(assembly, run, first: 1, count: 10))[4..] == [
     "1 7 jmp back r0=ffffffff r15=00000060",
     "2 2 and r1, r15, 0x60 r0=ffffffff r15=00000060",
     "3 4 out r1 r0=ffffffff r1=ffffffff",

@@ -1,10 +1,7 @@
 #!/bin/sh
 # Runs the built program, $PROGRAM, at its limits. It runs in an empty folder.
 set -eu
-
-expect_text() {
-  grep -qF -- "$2" "$1" || { echo "expected '$2' in $1, but got: $(cat "$1")"; exit 1; }
-}
+. "$(dirname "$0")/helpers.sh"
 
 # The longest run that's allowed by default, over the largest memory.
 cat > long.asm <<'END'
@@ -35,9 +32,8 @@ expect_text out 'Protect r1, r2, r3. '
 
 # A run of one cycle more is refused.
 echo halt >> long.asm
-code=0
-"$PROGRAM" long.asm > out 2> err || code=$?
-[ "$code" = 1 ] && [ ! -s out ] || { echo "expected exit code 1 and no report, but got $code"; exit 1; }
+expect_exit 1 "$PROGRAM" long.asm
+[ ! -s out ] || { echo "expected no report"; exit 1; }
 expect_text err 'still running after 100,000,000 cycles'
 
 # A long source, with a label on every line.
