@@ -4,10 +4,12 @@
 // Runs a program, or each one in a mission, and reports how long each register bit was vulnerable
 // to a flip.
 import cli
-import io
 import system
 import ./assembler { Assembly }
-import ./cover { Percent }
+import ./command/failure { Failure, report_failure }
+import ./command/options { Options, default_shields, read_options }
+import ./command/streams { print, read_source }
+import ./cover
 import ./exposure
 import ./injection { Flip, Trial }
 import ./machine { Program }
@@ -21,54 +23,8 @@ import ./totals { Totals }
 
 part mission_command
 
-const default_shields = 4
-const max_samples = 1_000_000
-
-type Count = Int where it >= 0, "can't be negative"
-type SampleCount = Int where 0 <= it <= max_samples
-
-// Finds how long each register bit of a program was vulnerable, and which registers to protect.
-data Options {
-  program: cli.FileOrDash,
-  mission: Bool,  // the file is a mission, with a run on each line: PROGRAM [xN] [LABEL=1,2]...
-  protect: Count?,  // how many registers can be shielded (4 by default)
-  cover: Percent?,  // in place of -p, take the highest scores first to cover P% of every run
-  samples: SampleCount = 100,  // at how many moments to flip a harmless bit and a vulnerable one
-  seed: Int = 1,  // another seed draws other samples
-  bits: Bool,  // list the time of each bit
-  trace: Count = 0,  // list the vulnerable bits in this many cycles
-  from: Count = 0,  // the first cycle to trace
-  outputs: Bool,  // list all of the program's outputs
-  max_cycles: Count = 100_000_000,  // give up on a program that runs for longer
-} where protect is none or cover is none, "--cover can't be used with -p or --protect"
-
-Options is cli.Cli {
-  program as "PROGRAM", protect as "-p --protect", cover as "--cover P"
-}
-
-// The ways that the command can fail. Each one holds the message for the user.
-type Failure =
-  | bad_program(Text)
-  | bad_mission(Text)
-  | bad_option(Text)
-  | read_failed(Text)
-  | write_failed(Text)
-  | refuted(Text)
-
 // Every report is of a run, and no run is of a program that has no instruction.
 claim before recording.record(program, _) { program.code.size > 0 }
-
-// Reads standard input if there's no path.
-fn read_source(path: Path?) -> Text {
-  bytes = io.reader_or_stdin(path).read_all() catch error { fail Failure.read_failed("{error}") }
-  bytes.utf8_lossy().trim_prefix("\u{feff}")
-}
-
-fn print(text: Str) {
-  io.with_stdout(add => add(text)) catch error {
-    fail Failure.write_failed("the output is incomplete: {error}")
-  }
-}
 
 // `name` is what an error calls the program.
 fn bad_program(name: Str, line_number: Int, message: Str) -> Failure {
@@ -200,28 +156,6 @@ fn confirm(trials: [Trial]) {
   }
 }
 
-// Prints the message on standard error, with any control characters escaped, and returns the code.
-fn report_error(exit_code: u8, message: Str) -> u8 {
-  io.report(exit_code, "mattered: {system.unquoted_line(message)}")
-}
-
-fn report_failure(failure: Failure) -> u8 {
-  match failure {
-    :bad_program(message) | :bad_mission(message) => report_error(1, message)
-    :bad_option(message) => cli.report(cli.invalid("mattered", system.unquoted_line(message)))
-    :read_failed(message) => report_error(2, message)
-    :write_failed(message) => report_error(3, message)
-    :refuted(message) => report_error(4, message)
-  }
-}
-
-// cli's own message doesn't give the limit on samples if the number is too long for an Int.
-fn with_sample_limit(take error: cli.Error) -> cli.Error {
-  if error.reason is not :invalid or "{error.name}" != "--samples" { return error }
-  limit = system.unquoted_line(max_samples.with_commas())
-  cli.invalid("mattered", "--samples: can't be negative or more than {limit}")
-}
-
 fn main() -> u8 {
   // The program isn't even read unless the number of samples is within README.md's limit.
   claim before examine(options) { 0 <= options.samples <= 1_000_000 }
@@ -235,10 +169,7 @@ fn main() -> u8 {
   claim if examine_mission failed Failure.bad_program(_) | Failure.bad_mission(_) { result == 1 }
   claim if examine_mission failed Failure.refuted(_) { result == 4 }
 
-  options = cli.read<Options>("mattered", reject_repeats: true) catch error {
-    return cli.report(with_sample_limit(error))
-  }
-
+  options = read_options() catch error { return cli.report(error) }
   {
     if options.mission { examine_mission(options) } else { examine(options) }
   } catch failure {

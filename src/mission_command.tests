@@ -1,6 +1,7 @@
 // These tests run the real main with --mission, on a simulated machine.
 import server/scenarios { CommandResult, run_command, write_file }
 import ./command/harness { ShieldLimit, expected_choice, lines_of, refused, with_tool }
+import ./cover { Percent }
 import ./examples { table_sum }
 
 const programs: List<(Text, Text)> = [
