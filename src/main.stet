@@ -7,18 +7,16 @@ import cli
 import system
 import ./assembler { Assembly }
 import ./command/failure { Failure, report_failure }
+import ./command/flip_check { FlipCheck, all_flips_passed }
 import ./command/options { Options, default_shields, read_options }
 import ./command/streams { print, read_source }
 import ./cover
 import ./exposure
-import ./injection { Flip, Trial }
-import ./machine { Program }
 import ./mission { Entry }
 import ./recording { Run }
 import ./report
 import ./setting
 import ./shielding
-import ./tally { Tally }
 import ./totals { Totals }
 
 part mission_command
@@ -100,17 +98,16 @@ fn examine(options: Options) {
     choose_shields(scores: scores) returned shielded
   }
 
-  // The flips that were sampled are all checked, and a refutation is passed on.
+  // That run is checked, and the command says that the analysis is wrong just if a flip shows it.
   claim if succeeds {
-    any injection.sample(program, run, count, seed) returned flips {
-      recording.record(program) returned run
-        and count == options.samples
-        and seed == options.seed
-        and check_flips(program, run, flips) returned _
+    any recording.record(program, _) returned run {
+      FlipCheck.add_run(options: options, program: program, run: run) returned _
     }
   }
 
-  claim if check_flips failed Failure.refuted(_) { fails Failure.refuted(_) }
+  claim if succeeds { all_flips_passed() }
+  claim if fails Failure.refuted(_) { not all_flips_passed() }
+  claim if print never failed and not all_flips_passed() { fails Failure.refuted(_) }
 
   assembly = assemble(options.program.text(), read_source(options.program.path()))
   run = run_to_end(options.program.text(), assembly, options.max_cycles)
@@ -126,34 +123,9 @@ fn examine(options: Options) {
 
   print(report.shield_summary(scores, shielded))
 
-  flips = injection.sample(assembly.program, run, options.samples, options.seed)
-  check_flips(assembly.program, run, flips)
-}
-
-spec fn all_pass(flips: [Flip], program: Program, run: Run) -> Bool {
-  every flip in flips { flip.is_vulnerable or flip.does_no_harm(program, run) }
-}
-
-fn check_flips(program: Program, run: Run, flips: [Flip]) {
-  proved require every flip in flips { flip.is_within(run) }
-
-  // It only succeeds if no flip that was marked harmless does harm, and only says that the analysis
-  // is wrong if one does.
-  claim if succeeds { all_pass(flips, program, run) }
-  claim if fails Failure.refuted(_) { not all_pass(flips, program, run) }
-  claim if print never failed and not all_pass(flips, program, run) { fails Failure.refuted(_) }
-
-  trials = injection.try_all(program, run, flips)
-  print(report.trial_table(Tally(trials)))
-  confirm(trials)
-}
-
-fn confirm(trials: [Trial]) {
-  claim fails == trials.any(trial => not trial.flip.is_vulnerable and trial.outcome != :unchanged)
-
-  if trials.first_where(trial => trial.refutes_analysis()) is some(trial) {
-    fail Failure.refuted(report.refutation(trial))
-  }
+  var check = FlipCheck()
+  check.add_run(options, assembly.program, run)
+  check.conclude()
 }
 
 fn main() -> u8 {

@@ -272,39 +272,6 @@ test "a flip that sends a load outside the data is counted as a crash" with scen
   })
 }
 
-test "a harmless flip that did harm is named" {
-  flip = injection.Flip { cycle: 9, register: 2, bit: 5, is_vulnerable: false }
-  expect confirm([
-    Trial { flip, outcome: :unchanged },
-    Trial { flip, outcome: :crashed },
-  ]) fails :refuted(
-    "the analysis is wrong: bit 5 of r2 was marked harmless before cycle 9, but a flip there did harm (crashed)"
-  )
-}
-
-// The analysis is never wrong, so this stands in for main, and gives the check a wrong verdict.
-fn main_with_a_wrong_verdict() -> u8 {
-  example = examples.of(examples.nibble) catch _ { panic("the example should run") }
-  flips = [
-    Flip { cycle: 0, register: 1, bit: 3, is_vulnerable: false },
-    Flip { cycle: 1, register: 1, bit: 2, is_vulnerable: true },
-    Flip { cycle: 1, register: 1, bit: 3, is_vulnerable: false },
-  ]
-  check_flips(example.program, example.run, flips) catch failure { return report_failure(failure) }
-  0
-}
-
-test "a harmless flip that did harm is counted, and ends the tool with 4" with scenarios {
-  scenarios.run(main_with_a_wrong_verdict, autostart: false, () => {
-    result = run_command("")
-    expect result.exit_code == 4
-    expect result.stdout.contains("harmless        2          1             1        0        0\n")
-    expect result.stderr
-      == "mattered: the analysis is wrong: bit 3 of r1 was marked harmless before cycle 1, "
-        + "but a flip there did harm (wrong output)\n"
-  })
-}
-
 test "a program that's malformed, crashes or never stops gets no report" with scenarios {
   with_tool(() => {
     expect run_command("-", input: "\nfly") == refused(1, "-:2: 'fly' isn't an instruction")

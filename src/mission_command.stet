@@ -8,8 +8,7 @@ type Findings {
   summaries: Text = "",
   lines: List<report.LineScores> = [],
   trace: Text = "",
-  flips: Tally = Tally(),
-  refutation: Text? = none,  // the error for the first harmless flip that did harm
+  check: FlipCheck = FlipCheck(),
 }
 
 fn examine_mission(options: Options) {
@@ -29,12 +28,7 @@ fn examine_mission(options: Options) {
   }
 
   // It only succeeds if no flip that was marked harmless does harm, in any of the runs.
-  claim if succeeds {
-    every Findings.check_flips(_, _, program, run, flips) returned _ {
-      all_pass(flips, program, run)
-    }
-  }
-
+  claim if succeeds { all_flips_passed() }
   claim if Findings.print_report failed Failure.refuted(_) { fails Failure.refuted(_) }
 
   entries = mission.parse(read_source(options.program.path())) catch mission.Error(error) {
@@ -52,10 +46,7 @@ fn examine_mission(options: Options) {
   var findings = Findings {}
   for at, entry in entries {
     invariant findings.are_of(entries[..at])
-    invariant findings.refutation is not none
-      or every Findings.check_flips(_, _, program, run, flips) returned _ {
-        all_pass(flips, program, run)
-      }
+    invariant findings.check.refutation is not none or all_flips_passed()
 
     findings.add(options, entry)
   }
@@ -97,13 +88,9 @@ fn Findings.add(edit self, options: Options, entry: Entry) {
 
   // That's the run that's counted, and its flips are sampled and checked as if it were alone.
   claim if succeeds {
-    any injection.sample(program, run, count, seed) returned flips {
-      recording.record(program) returned run
-        and @totals.runs
-          == old @totals.runs + [totals.CountedRun { program, run, count: entry.count }]
-        and count == options.samples
-        and seed == options.seed
-        and Findings.check_flips(program: program, run: run, flips: flips) returned _
+    any recording.record(program, _) returned run {
+      @totals.runs == old @totals.runs + [totals.CountedRun { program, run, count: entry.count }]
+        and FlipCheck.add_run(options: options, program: program, run: run) returned _
     }
   }
 
@@ -128,19 +115,7 @@ fn Findings.add(edit self, options: Options, entry: Entry) {
     @trace = report.trace_table(assembly, run, options.from, options.trace)
   }
 
-  flips = injection.sample(assembly.program, run, options.samples, options.seed)
-  @check_flips(line, assembly.program, run, flips)
-}
-
-fn Findings.check_flips(edit self, line: Str, program: Program, run: Run, flips: [Flip]) {
-  proved require every flip in flips { flip.is_within(run) }
-  claim (@refutation is none) == (old @refutation is none and all_pass(flips, program, run))
-
-  trials = injection.try_all(program, run, flips)
-  @flips.add(trials)
-  if @refutation is none and trials.first_where(trial => trial.refutes_analysis()) is some(trial) {
-    @refutation = "{line}: {report.refutation(trial)}"
-  }
+  @check.add_run(options, assembly.program, run, error_prefix: "{line}: ")
 }
 
 fn Findings.print_report(self, options: Options) {
@@ -167,8 +142,8 @@ fn Findings.print_report(self, options: Options) {
   }
 
   // A refutation is passed on.
-  claim if succeeds { @refutation is none }
-  claim if print never failed and @refutation is not none { fails Failure.refuted(_) }
+  claim if succeeds { @check.refutation is none }
+  claim if print never failed and @check.refutation is not none { fails Failure.refuted(_) }
 
   scores = @totals.exposures.map(register => register.score())
 
@@ -182,8 +157,7 @@ fn Findings.print_report(self, options: Options) {
   if options.trace > 0 { print(@trace) }
   print(report.shield_summary(scores, shielded))
   print(report.coverage_by_line(@lines, shielded))
-  print(report.trial_table(@flips))
-  if @refutation is some(message) { fail Failure.refuted(message) }
+  @check.conclude()
 }
 
 fn read_program(options: Options, entry: Entry) -> Text {

@@ -3,6 +3,7 @@ import server/scenarios { CommandResult, run_command, write_file }
 import ./command/harness { ShieldLimit, expected_choice, lines_of, refused, with_tool }
 import ./cover { Percent }
 import ./examples { table_sum }
+import ./injection { Flip }
 
 const programs: List<(Text, Text)> = [
   ("word.asm", "mov r1, 7\nout r1\n"),
@@ -280,7 +281,12 @@ fn mission_with_wrong_verdicts() -> u8 {
   var findings = Findings {}
   for index, cycle in [0, 1, 1, 0] {
     flip = Flip { cycle, register: 1, bit: 3, is_vulnerable: false }
-    findings.check_flips(line_name(options, index + 1), example.program, example.run, [flip])
+    findings.check.add_flips(
+      example.program,
+      example.run,
+      [flip],
+      "{line_name(options, index + 1)}: ",
+    )
   }
 
   findings.print_report(options) catch failure { return report_failure(failure) }
