@@ -5,17 +5,16 @@
 // to a flip.
 import cli
 import system
-import ./assembler { Assembly }
 import ./command/failure { Failure, report_failure }
 import ./command/flip_check { FlipCheck, all_flips_passed }
+import ./command/job { Execution, Job }
 import ./command/options { Options, default_shields, read_options }
 import ./command/streams { print, read_source }
 import ./cover
 import ./exposure
 import ./mission { Entry }
-import ./recording { Run }
+import ./recording
 import ./report
-import ./setting
 import ./shielding
 import ./totals { Totals }
 
@@ -23,30 +22,6 @@ part mission_command
 
 // Every report is of a run, and no run is of a program that has no instruction.
 claim before recording.record(program, _) { program.code.size > 0 }
-
-// `name` is what an error calls the program.
-fn bad_program(name: Str, line_number: Int, message: Str) -> Failure {
-  :bad_program("{name}:{line_number}: {message}")
-}
-
-fn assemble(name: Str, source: Str) -> Assembly {
-  assembly = assembler.assemble(source) catch assembler.Error(error) {
-    fail bad_program(name, error.line_number, error.message)
-  }
-
-  if assembly.program.code.is_empty() {
-    fail Failure.bad_program("{name}: the program has no instruction")
-  }
-
-  assembly
-}
-
-fn run_to_end(name: Str, assembly: Assembly, max_cycles: Int) -> Run {
-  recording.record(assembly.program, max_cycles) catch stop {
-    message = report.why_unfinished(stop.reason, stop.cycle)
-    fail bad_program(name, assembly.origins[stop.pc].line_number, message)
-  }
-}
 
 // `scores` are the totals, and each of `runs` has every register's score in that run alone.
 fn choose_shields(options: Options, scores: [Int], runs: [List<Int>]) -> List<Int> {
@@ -70,14 +45,9 @@ fn examine(options: Options) {
   claim before print(_) { recording.record returned _ }
   claim never uses Stdout except [print]
   claim never uses Console except [print]
-  claim if assembler.assemble failed or recording.record failed { fails Failure.bad_program(_) }
-  claim if (any assembler.assemble(_) returned assembly { assembly.program.code.size == 0 }) {
-    fails Failure.bad_program(_)
-  }
-
-  claim before recording.record(program, max_cycles) {
-    max_cycles == options.max_cycles
-      and any assembler.assemble(_) returned assembly { program == assembly.program }
+  claim if Job.execute failed Failure.bad_program(_) { fails Failure.bad_program(_) }
+  claim before Job.execute(job, max_cycles) {
+    job.settings.size == 0 and max_cycles == options.max_cycles
   }
 
   // The registers are chosen by their vulnerable bit-cycles in that run, as the user asked.
@@ -109,8 +79,8 @@ fn examine(options: Options) {
   claim if fails Failure.refuted(_) { not all_flips_passed() }
   claim if print never failed and not all_flips_passed() { fails Failure.refuted(_) }
 
-  assembly = assemble(options.program.text(), read_source(options.program.path()))
-  run = run_to_end(options.program.text(), assembly, options.max_cycles)
+  job = Job { name: options.program.text(), path: options.program.path() }
+  Execution { assembly, run } = job.execute(options.max_cycles)
   exposures = exposure.measure(assembly.program, run)
   scores = exposures.map(register => register.score())
   shielded = choose_shields(options, scores, [scores])

@@ -1,5 +1,6 @@
 // These tests run the real main on a simulated machine.
 import server/scenarios { CommandResult, run_command, start_command, write_file }
+import ./assembler
 import ./command/harness { ShieldLimit, expected_choice, lines_of, refused, with_tool }
 import ./reference
 import ./examples { table_sum }

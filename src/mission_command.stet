@@ -32,7 +32,7 @@ fn examine_mission(options: Options) {
   claim if Findings.print_report failed Failure.refuted(_) { fails Failure.refuted(_) }
 
   entries = mission.parse(read_source(options.program.path())) catch mission.Error(error) {
-    fail Failure.bad_mission("{line_name(options, error.line_number)}: {error.message}")
+    fail Failure.bad_mission(line_prefix(options, error.line_number) + error.message)
   }
 
   if entries.is_empty() {
@@ -66,24 +66,13 @@ spec fn Findings.are_of(self, entries: [Entry]) -> Bool {
 }
 
 fn Findings.add(edit self, options: Options, entry: Entry) {
-  claim if assembler.assemble failed or recording.record failed { fails Failure.bad_program(_) }
-  claim if (any assembler.assemble(_) returned assembly { assembly.program.code.size == 0 }) {
-    fails Failure.bad_program(_)
+  claim if Job.execute failed Failure.bad_program(_) { fails Failure.bad_program(_) }
+  claim if Job.execute failed Failure.bad_mission(_) or Totals.add failed {
+    fails Failure.bad_mission(_)
   }
 
-  claim if setting.apply failed or Totals.add failed { fails Failure.bad_mission(_) }
-
-  // The run starts afresh, from the program as it was assembled and this line's settings.
-  claim before setting.apply(memory, labels, settings) {
-    settings == entry.settings and any assembler.assemble(_) returned assembly {
-      memory == assembly.program.memory and labels == assembly.labels
-    }
-  }
-
-  claim before recording.record(program, max_cycles) {
-    max_cycles == options.max_cycles
-      and (any assembler.assemble(_) returned assembly { program.code == assembly.program.code })
-      and any setting.apply(memory, _, _) returned _ { program.memory == memory }
+  claim before Job.execute(job, max_cycles) {
+    job.settings == entry.settings and max_cycles == options.max_cycles
   }
 
   // That's the run that's counted, and its flips are sampled and checked as if it were alone.
@@ -94,18 +83,14 @@ fn Findings.add(edit self, options: Options, entry: Entry) {
     }
   }
 
-  line = line_name(options, entry.line_number)
-  name = "{line}: {entry.file}"
-  var assembly = assemble(name, read_program(options, entry))
-  setting.apply(edit assembly.program.memory, assembly.labels, entry.settings) catch mistake {
-    fail Failure.bad_mission("{line}: {mistake.message}")
-  }
-
-  run = run_to_end(name, assembly, options.max_cycles)
+  error_prefix = line_prefix(options, entry.line_number)
+  path = program_path(options, entry)
+  job = Job { name: entry.file, path, settings: entry.settings, error_prefix }
+  Execution { assembly, run } = job.execute(options.max_cycles)
   scores = @totals.add(assembly.program, run, entry.count) catch totals.TooLong(_) {
     limit = totals.max_length.with_commas()
     fail Failure.bad_mission(
-      "{line}: with x{entry.count}, the mission takes more than {limit} cycles"
+      "{error_prefix}with x{entry.count}, the mission takes more than {limit} cycles"
     )
   }
 
@@ -115,7 +100,7 @@ fn Findings.add(edit self, options: Options, entry: Entry) {
     @trace = report.trace_table(assembly, run, options.from, options.trace)
   }
 
-  @check.add_run(options, assembly.program, run, error_prefix: "{line}: ")
+  @check.add_run(options, assembly.program, run, error_prefix)
 }
 
 fn Findings.print_report(self, options: Options) {
@@ -160,12 +145,6 @@ fn Findings.print_report(self, options: Options) {
   @check.conclude()
 }
 
-fn read_program(options: Options, entry: Entry) -> Text {
-  read_source(program_path(options, entry)) catch Failure.read_failed(message) {
-    fail Failure.read_failed("{line_name(options, entry.line_number)}: {message}")
-  }
-}
-
 // The user chose the mission, so it may name any file, as the command line may.
 fn program_path(options: Options, entry: Entry) -> Path {
   file = system.any_setting(entry.file)
@@ -173,7 +152,7 @@ fn program_path(options: Options, entry: Entry) -> Path {
   if folder == "." { "{file}" } else { "{folder.join_path(file)}" }
 }
 
-// How an error names a line of the mission.
-fn line_name(options: Options, line_number: Int) -> Text {
-  "{options.program.text()}:{line_number}"
+// How an error about a line of the mission starts.
+fn line_prefix(options: Options, line_number: Int) -> Text {
+  "{options.program.text()}:{line_number}: "
 }

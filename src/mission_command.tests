@@ -281,12 +281,7 @@ fn mission_with_wrong_verdicts() -> u8 {
   var findings = Findings {}
   for index, cycle in [0, 1, 1, 0] {
     flip = Flip { cycle, register: 1, bit: 3, is_vulnerable: false }
-    findings.check.add_flips(
-      example.program,
-      example.run,
-      [flip],
-      "{line_name(options, index + 1)}: ",
-    )
+    findings.check.add_flips(example.program, example.run, [flip], line_prefix(options, index + 1))
   }
 
   findings.print_report(options) catch failure { return report_failure(failure) }
