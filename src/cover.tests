@@ -5,7 +5,7 @@ fn choose_for(mission: [(Int, List<Int>)], percent: Percent) -> List<Int> {
     for register, score in own { scores[register] += count * score }
   }
 
-  choose(scores, mission.map(((_, own)) => own + List.filled(16 - own.size, 0)), percent)
+  choose(scoring.of_first(scores), mission.map(((_, own)) => scoring.of_first(own)), percent)
 }
 
 test "exactly the share is enough, and nothing is rounded up" {

@@ -4,6 +4,7 @@ import ./demand { Mask, has_bit }
 import ./liveness { is_vulnerable, live_before }
 import ./machine { Program, register_count }
 import ./recording { Run }
+import ./scoring { Scores }
 
 part proofs/exposure
 
@@ -15,6 +16,10 @@ pub data Exposure { bits: List<BitTime> }
 
 // The register's vulnerable bit-cycles.
 pub fn Exposure.score(self) -> Int { @bits.sum(bit => bit.vulnerable) }
+
+pub fn scores_of(exposures: [Exposure]) -> Scores {
+  Scores { by_register: exposures.map(register => register.score()) }
+}
 
 pub spec fn Exposure.accounts_for(self, length: Int) -> Bool {
   @bits.size == word_bits and every bit in @bits {
@@ -35,8 +40,8 @@ pub spec fn vulnerable_time(
 }
 
 // Whether each register's score is the number of its bit-cycles that are marked vulnerable.
-pub spec fn are_scores_of(scores: [Int], program: Program, run: Run) -> Bool {
-  scores.size == register_count and every register, score in scores {
+pub spec fn are_scores_of(scores: Scores, program: Program, run: Run) -> Bool {
+  every register, score in scores.by_register {
     score == range_list(0, word_bits).sum(bit => vulnerable_time(program, run, register, bit, 0))
   }
 }

@@ -15,6 +15,7 @@ import ./exposure
 import ./mission { Entry }
 import ./recording
 import ./report
+import ./scoring { Scores }
 import ./shielding
 import ./totals { Totals }
 
@@ -23,8 +24,8 @@ part mission_command
 // Every report is of a run, and no run is of a program that has no instruction.
 claim before recording.record(program, _) { program.code.size > 0 }
 
-// `scores` are the totals, and each of `runs` has every register's score in that run alone.
-fn choose_shields(options: Options, scores: [Int], runs: [List<Int>]) -> List<Int> {
+// `scores` are the totals, and `scores_by_run` has each run's own.
+fn choose_shields(options: Options, scores: Scores, scores_by_run: [Scores]) -> List<Int> {
   // Without --cover, the choice is within the user's limit.
   claim if options.cover is none {
     shielding.choose(scores, options.protect else 4) returned result
@@ -32,10 +33,11 @@ fn choose_shields(options: Options, scores: [Int], runs: [List<Int>]) -> List<In
 
   // With it, every run has that share covered.
   claim if options.cover is some(percent) {
-    cover.choose(scores, runs, percent) returned result and cover.all_covered(runs, result, percent)
+    cover.choose(scores, scores_by_run, percent) returned result
+      and cover.all_covered(scores_by_run, result, percent)
   }
 
-  if options.cover is some(percent) { return cover.choose(scores, runs, percent) }
+  if options.cover is some(percent) { return cover.choose(scores, scores_by_run, percent) }
   shielding.choose(scores, options.protect else default_shields)
 }
 
@@ -51,10 +53,12 @@ fn examine(options: Options) {
   }
 
   // The registers are chosen by their vulnerable bit-cycles in that run, as the user asked.
-  claim before choose_shields(given, scores, runs) {
-    given == options and runs == [scores] and any recording.record(program, _) returned run {
-      exposure.are_scores_of(scores, program, run)
-    }
+  claim before choose_shields(given, scores, scores_by_run) {
+    given == options
+      and scores_by_run == [scores]
+      and any recording.record(program, _) returned run {
+        exposure.are_scores_of(scores, program, run)
+      }
   }
 
   // The report is given those times and that choice.
@@ -82,7 +86,7 @@ fn examine(options: Options) {
   job = Job { name: options.program.text(), path: options.program.path() }
   Execution { assembly, run } = job.execute(options.max_cycles)
   exposures = exposure.measure(assembly.program, run)
-  scores = exposures.map(register => register.score())
+  scores = exposure.scores_of(exposures)
   shielded = choose_shields(options, scores, [scores])
   print(report.run_summary(run, options.outputs))
   print(report.register_table(exposures, shielded, run.cycles.size))

@@ -6,7 +6,7 @@ part of main
 type Findings {
   totals: Totals = Totals(),
   summaries: Text = "",
-  lines: List<report.LineScores> = [],
+  scores_by_run: List<Scores> = [],
   trace: Text = "",
   check: FlipCheck = FlipCheck(),
 }
@@ -16,15 +16,17 @@ fn examine_mission(options: Options) {
   claim never uses Stdout except [print]
   claim never uses Console except [print]
   claim never uses print except [Findings.print_report]
-  claim before Findings.print_report(_, _) { Findings.add never failed }
+  claim before Findings.print_report(_, _, _) { Findings.add never failed }
   claim if mission.parse failed { fails Failure.bad_mission(_) }
   claim if Findings.add failed Failure.bad_mission(_) { fails Failure.bad_mission(_) }
   claim if Findings.add failed Failure.bad_program(_) { fails Failure.bad_program(_) }
 
   // The report is of one run for each line, counted as often as that line says.
-  claim before Findings.print_report(findings, given) {
+  claim before Findings.print_report(findings, given, entries) {
     given == options
-      and any mission.parse(_) returned entries { entries.size > 0 and findings.are_of(entries) }
+      and mission.parse returned entries
+      and entries.size > 0
+      and findings.are_of(entries)
   }
 
   // It only succeeds if no flip that was marked harmless does harm, in any of the runs.
@@ -51,18 +53,19 @@ fn examine_mission(options: Options) {
     findings.add(options, entry)
   }
 
-  findings.print_report(options)
+  findings.print_report(options, entries)
 }
 
 // Whether each entry has added one whole run to the totals, with its count, and has its scores.
 spec fn Findings.are_of(self, entries: [Entry]) -> Bool {
-  @totals.runs.size == entries.size and @lines.size == entries.size and every at, entry in entries {
-    counted = @totals.runs[at]
-    counted.count == entry.count
-      and counted.run.is_of(counted.program)
-      and @lines[at].line_number == entry.line_number
-      and exposure.are_scores_of(@lines[at].scores, counted.program, counted.run)
-  }
+  @totals.runs.size == entries.size
+    and @scores_by_run.size == entries.size
+    and every at, entry in entries {
+      counted = @totals.runs[at]
+      counted.count == entry.count
+        and counted.run.is_of(counted.program)
+        and exposure.are_scores_of(@scores_by_run[at], counted.program, counted.run)
+    }
 }
 
 fn Findings.add(edit self, options: Options, entry: Entry) {
@@ -77,11 +80,18 @@ fn Findings.add(edit self, options: Options, entry: Entry) {
 
   // That's the run that's counted, and its flips are sampled and checked as if it were alone.
   claim if succeeds {
-    any recording.record(program, _) returned run {
-      @totals.runs == old @totals.runs + [totals.CountedRun { program, run, count: entry.count }]
+    any Totals.add(_, program, run, _) returned scores {
+      recording.record(program) returned run
+        and run.is_of(program)
+        and @totals.runs
+          == old @totals.runs + [totals.CountedRun { program, run, count: entry.count }]
+        and @scores_by_run == old @scores_by_run + [scores]
+        and exposure.are_scores_of(scores, program, run)
         and FlipCheck.add_run(options: options, program: program, run: run) returned _
     }
   }
+
+  claim (@check.refutation is none) == (old @check.refutation is none and all_flips_passed())
 
   error_prefix = line_prefix(options, entry.line_number)
   path = program_path(options, entry)
@@ -95,7 +105,7 @@ fn Findings.add(edit self, options: Options, entry: Entry) {
   }
 
   @summaries.add(report.entry_summary(entry, run, options.outputs))
-  @lines.push(report.LineScores { line_number: entry.line_number, scores })
+  @scores_by_run.push(scores)
   if options.trace > 0 {
     @trace = report.trace_table(assembly, run, options.from, options.trace)
   }
@@ -103,13 +113,13 @@ fn Findings.add(edit self, options: Options, entry: Entry) {
   @check.add_run(options, assembly.program, run, error_prefix)
 }
 
-fn Findings.print_report(self, options: Options) {
+fn Findings.print_report(self, options: Options, entries: [Entry]) {
   // The registers are chosen by their vulnerable bit-cycles in all the runs and in each line's, as
   // the user asked.
-  claim before choose_shields(given, scores, runs) {
+  claim before choose_shields(given, scores, scores_by_run) {
     given == options
       and totals.are_scores_of(scores, @totals.runs)
-      and (options.cover is none or runs == @lines.map(line => line.scores))
+      and scores_by_run == @scores_by_run
   }
 
   // The report is given those times and that choice.
@@ -122,26 +132,23 @@ fn Findings.print_report(self, options: Options) {
     choose_shields(scores: scores) returned shielded
   }
 
-  claim before report.coverage_by_line(lines, shielded) {
-    lines == @lines and choose_shields returned shielded
+  claim before report.coverage_by_line(listed, scores_by_run, shielded) {
+    listed == entries and scores_by_run == @scores_by_run and choose_shields returned shielded
   }
 
   // A refutation is passed on.
   claim if succeeds { @check.refutation is none }
   claim if print never failed and @check.refutation is not none { fails Failure.refuted(_) }
 
-  scores = @totals.exposures.map(register => register.score())
-
-  // Only --cover needs this copy, which is large for a mission of many lines.
-  runs: List<List<Int>> = if options.cover is none { [] } else { @lines.map(line => line.scores) }
-  shielded = choose_shields(options, scores, runs)
+  scores = exposure.scores_of(@totals.exposures)
+  shielded = choose_shields(options, scores, @scores_by_run)
   print(@summaries)
   print(report.mission_length(@totals.length))
   print(report.register_table(@totals.exposures, shielded, @totals.length))
   if options.bits { print(report.bit_table(@totals.exposures)) }
   if options.trace > 0 { print(@trace) }
   print(report.shield_summary(scores, shielded))
-  print(report.coverage_by_line(@lines, shielded))
+  print(report.coverage_by_line(entries, @scores_by_run, shielded))
   @check.conclude()
 }
 

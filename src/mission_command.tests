@@ -284,7 +284,7 @@ fn mission_with_wrong_verdicts() -> u8 {
     findings.check.add_flips(example.program, example.run, [flip], line_prefix(options, index + 1))
   }
 
-  findings.print_report(options) catch failure { return report_failure(failure) }
+  findings.print_report(options, []) catch failure { return report_failure(failure) }
   0
 }
 

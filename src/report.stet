@@ -8,6 +8,7 @@ import ./injection { Outcome, Trial }
 import ./liveness { Masks }
 import ./mission { Entry }
 import ./recording { Reason, Run }
+import ./scoring { Scores }
 import ./tally { Tally }
 
 const previewed_outputs = 8
@@ -104,8 +105,8 @@ fn mask_list(masks: Masks) -> Text {
   entries.join(" ")
 }
 
-pub fn shield_summary(scores: [Int], shielded: [Int]) -> Text {
-  total = scores.sum()
+pub fn shield_summary(scores: Scores, shielded: [Int]) -> Text {
+  total = scores.total()
   if total == 0 {
     return "\nNo bit was ever vulnerable, so nothing needs protection.\n"
   }
@@ -116,22 +117,20 @@ pub fn shield_summary(scores: [Int], shielded: [Int]) -> Text {
     shielded.map(register => "r{register}").join(", ")
   }
 
-  covered = shielded.sum(register => scores[register])
+  covered = scores.covered_by(shielded)
   "\nProtect {names}. That covers {covered.with_commas()} of {total.with_commas()} "
     + "vulnerable bit-cycles ({percent(covered, total)}).\n"
 }
 
-// Each register's score in the run on one line of a mission.
-pub data LineScores { line_number: Int, scores: List<Int> }
+pub fn coverage_by_line(entries: [Entry], scores_by_run: [Scores], shielded: [Int]) -> Text {
+  require entries.size == scores_by_run.size
 
-pub fn coverage_by_line(lines: [LineScores], shielded: [Int]) -> Text {
   var text = ""
-  if lines.all(line => line.scores.sum() == 0) { return text }
-  for line in lines {
-    total = line.scores.sum()
-    covered = shielded.sum(register => line.scores[register])
+  if scores_by_run.all(scores => scores.total() == 0) { return text }
+  for at, scores in scores_by_run {
+    (covered, total) = (scores.covered_by(shielded), scores.total())
     share = if total == 0 { "nothing vulnerable" } else { "{percent(covered, total)} covered" }
-    text.add("Line {line.line_number}: {share}.\n")
+    text.add("Line {entries[at].line_number}: {share}.\n")
   }
 
   text

@@ -4,6 +4,7 @@ import ./exposure { BitTime, Exposure, vulnerable_time }
 import ./machine { Program, register_count }
 import ./mission { RunCount }
 import ./recording { Run }
+import ./scoring { Scores }
 
 pub const max_length = 1_000_000_000_000_000
 
@@ -34,8 +35,8 @@ pub spec fn total_time(runs: [CountedRun], register: Int, bit: Int) -> Int {
 }
 
 // Whether each register's score is the total time of its bits.
-pub spec fn are_scores_of(scores: [Int], runs: [CountedRun]) -> Bool {
-  scores.size == register_count and every register, score in scores {
+pub spec fn are_scores_of(scores: Scores, runs: [CountedRun]) -> Bool {
+  every register, score in scores.by_register {
     score == range_list(0, word_bits).sum(bit => total_time(runs, register, bit))
   }
 }
@@ -47,8 +48,8 @@ pub fn Totals.new() -> Totals {
   Totals { length: 0, exposures: List.filled(register_count, no_time) }
 }
 
-// Counts a run `count` times, and returns each register's score in that run alone.
-pub fn Totals.add(edit self, program: Program, run: Run, count: RunCount) -> List<Int> {
+// Counts a run `count` times, and returns its scores alone.
+pub fn Totals.add(edit self, program: Program, run: Run, count: RunCount) -> Scores {
   claim fails == (old @length + count * run.cycles.size > 1_000_000_000_000_000)
   claim if succeeds { @runs == old @runs + [CountedRun { program, run, count }] }
   claim if succeeds { exposure.are_scores_of(result, program, run) }
@@ -61,7 +62,7 @@ pub fn Totals.add(edit self, program: Program, run: Run, count: RunCount) -> Lis
   })
 
   @runs = proof_only(@runs + [CountedRun { program, run, count }])
-  alone.map(register => register.score())
+  exposure.scores_of(alone)
 }
 
 fn with_added(total: Exposure, alone: Exposure, count: RunCount) -> Exposure {

@@ -19,7 +19,7 @@ test "the totals match a count of each bit in each cycle, times each run's count
       }
     }
 
-    expect totals.add(example.program, example.run, count) == scores
+    expect totals.add(example.program, example.run, count).by_register == scores
   }
 
   expect totals.length == length

@@ -23,13 +23,8 @@ proof fn size_is_ones(set: RegisterSet, count: Int) {
   if count > 0 { size_is_ones(set, count - 1) }
 }
 
-proof fn all_registers_will_do(scores: [Int], runs: [List<Int>], percent: Percent) {
-  require scores.size == register_count
-  require every run in runs {
-    run.size == register_count and every score in run { score >= 0 }
-  }
-
-  claim keeps_rules(all_registers, scores, runs, percent)
+proof fn all_registers_will_do(scores: Scores, scores_by_run: [Scores], percent: Percent) {
+  claim keeps_rules(all_registers, scores, scores_by_run, percent)
 
   prove members(all_registers) == range_list(0, 16)
 }

@@ -1,0 +1,11 @@
+// Returns these scores for the first registers, and 0 for the others.
+pub fn of_first(scores: [Int]) -> Scores {
+  Scores { by_register: List.filled_by(register_count, register => scores.get(register) else 0) }
+}
+
+test "some registers cover their own part of the total" {
+  scores = of_first([5, 0, 9, 7])
+  expect scores.total() == 21
+  expect scores.covered_by([3, 0]) == 12
+  expect scores.covered_by([]) == 0
+}
