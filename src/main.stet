@@ -7,39 +7,21 @@ import cli
 import system
 import ./command/failure { Failure, report_failure }
 import ./command/flip_check { FlipCheck, all_flips_passed }
-import ./command/job { Execution, Job }
-import ./command/options { Options, default_shields, read_options }
+import ./command/job { Job }
+import ./command/options { Options, read_options }
+import ./command/sections { Analysis, print_sections, trace_section }
 import ./command/streams { print, read_source }
-import ./cover
 import ./exposure
 import ./mission { Entry }
 import ./recording
 import ./report
 import ./scoring { Scores }
-import ./shielding
 import ./totals { Totals }
 
 part mission_command
 
 // Every report is of a run, and no run is of a program that has no instruction.
 claim before recording.record(program, _) { program.code.size > 0 }
-
-// `scores` are the totals, and `scores_by_run` has each run's own.
-fn choose_shields(options: Options, scores: Scores, scores_by_run: [Scores]) -> List<Int> {
-  // Without --cover, the choice is within the user's limit.
-  claim if options.cover is none {
-    shielding.choose(scores, options.protect else 4) returned result
-  }
-
-  // With it, every run has that share covered.
-  claim if options.cover is some(percent) {
-    cover.choose(scores, scores_by_run, percent) returned result
-      and cover.all_covered(scores_by_run, result, percent)
-  }
-
-  if options.cover is some(percent) { return cover.choose(scores, scores_by_run, percent) }
-  shielding.choose(scores, options.protect else default_shields)
-}
 
 fn examine(options: Options) {
   // A program that's malformed, has no instruction, crashes or never stops gets an error, and never
@@ -52,24 +34,18 @@ fn examine(options: Options) {
     job.settings.size == 0 and max_cycles == options.max_cycles
   }
 
-  // The registers are chosen by their vulnerable bit-cycles in that run, as the user asked.
-  claim before choose_shields(given, scores, scores_by_run) {
-    given == options
-      and scores_by_run == [scores]
-      and any recording.record(program, _) returned run {
-        exposure.are_scores_of(scores, program, run)
-      }
-  }
-
-  // The report is given those times and that choice.
-  claim before report.register_table(exposures, shielded, length) {
-    choose_shields returned shielded and any recording.record(program, _) returned run {
-      exposure.measure(program, run) returned exposures and length == run.cycles.size
+  // The report is of that run's times, and the registers are chosen by its vulnerable bit-cycles.
+  claim before print_sections(given, analysis, _) {
+    given == options and any recording.record(program, _) returned run {
+      exposure.measure(program, run) returned analysis.exposures
+        and analysis.length == run.cycles.size
     }
   }
 
-  claim before report.shield_summary(scores, shielded) {
-    choose_shields(scores: scores) returned shielded
+  claim before sections.choose_shields(_, scores, scores_by_run) {
+    scores_by_run == [scores] and any recording.record(program, _) returned run {
+      exposure.are_scores_of(scores, program, run)
+    }
   }
 
   // That run is checked, and the command says that the analysis is wrong just if a flip shows it.
@@ -84,21 +60,16 @@ fn examine(options: Options) {
   claim if print never failed and not all_flips_passed() { fails Failure.refuted(_) }
 
   job = Job { name: options.program.text(), path: options.program.path() }
-  Execution { assembly, run } = job.execute(options.max_cycles)
-  exposures = exposure.measure(assembly.program, run)
-  scores = exposure.scores_of(exposures)
-  shielded = choose_shields(options, scores, [scores])
-  print(report.run_summary(run, options.outputs))
-  print(report.register_table(exposures, shielded, run.cycles.size))
-  if options.bits { print(report.bit_table(exposures)) }
-  if options.trace > 0 {
-    print(report.trace_table(assembly, run, options.from, options.trace))
-  }
+  execution = job.execute(options.max_cycles)
+  exposures = exposure.measure(execution.assembly.program, execution.run)
+  scores_by_run = [exposure.scores_of(exposures)]
+  analysis = Analysis { exposures, length: execution.run.cycles.size, scores_by_run }
+  print(report.run_summary(execution.run, options.outputs))
+  print_sections(options, analysis, trace: () => trace_section(options, execution))
 
-  print(report.shield_summary(scores, shielded))
-
+  // The flips may take far longer than all the rest, so that's printed first.
   var check = FlipCheck()
-  check.add_run(options, assembly.program, run)
+  check.add_run(options, execution.assembly.program, execution.run)
   check.conclude()
 }
 

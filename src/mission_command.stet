@@ -7,7 +7,7 @@ type Findings {
   totals: Totals = Totals(),
   summaries: Text = "",
   scores_by_run: List<Scores> = [],
-  trace: Text = "",
+  traces: Text = "",
   check: FlipCheck = FlipCheck(),
 }
 
@@ -41,6 +41,7 @@ fn examine_mission(options: Options) {
     fail Failure.bad_mission("{options.program.text()}: a mission needs at least one run")
   }
 
+  // A trace has no heading to say which run it's of.
   if options.trace > 0 and entries.size > 1 {
     fail Failure.bad_option("--trace: needs a mission of one run, not {entries.size.with_commas()}")
   }
@@ -96,59 +97,49 @@ fn Findings.add(edit self, options: Options, entry: Entry) {
   error_prefix = line_prefix(options, entry.line_number)
   path = program_path(options, entry)
   job = Job { name: entry.file, path, settings: entry.settings, error_prefix }
-  Execution { assembly, run } = job.execute(options.max_cycles)
-  scores = @totals.add(assembly.program, run, entry.count) catch totals.TooLong(_) {
+  execution = job.execute(options.max_cycles)
+  scores = @totals.add(
+    execution.assembly.program, execution.run, entry.count,
+  ) catch totals.TooLong(_) {
     limit = totals.max_length.with_commas()
     fail Failure.bad_mission(
       "{error_prefix}with x{entry.count}, the mission takes more than {limit} cycles"
     )
   }
 
-  @summaries.add(report.entry_summary(entry, run, options.outputs))
+  @summaries.add(report.entry_summary(entry, execution.run, options.outputs))
   @scores_by_run.push(scores)
-  if options.trace > 0 {
-    @trace = report.trace_table(assembly, run, options.from, options.trace)
-  }
-
-  @check.add_run(options, assembly.program, run, error_prefix)
+  @traces.add(trace_section(options, execution))
+  @check.add_run(options, execution.assembly.program, execution.run, error_prefix)
 }
 
 fn Findings.print_report(self, options: Options, entries: [Entry]) {
-  // The registers are chosen by their vulnerable bit-cycles in all the runs and in each line's, as
-  // the user asked.
-  claim before choose_shields(given, scores, scores_by_run) {
+  // The report is of the totals, and the registers are chosen by their vulnerable bit-cycles in all
+  // the runs and in each line's.
+  claim before print_sections(given, analysis, _) {
     given == options
-      and totals.are_scores_of(scores, @totals.runs)
-      and scores_by_run == @scores_by_run
+      and analysis.exposures == @totals.exposures
+      and analysis.length == @totals.length
+      and analysis.scores_by_run == @scores_by_run
+      and analysis.entries == entries
   }
 
-  // The report is given those times and that choice.
-  claim before report.register_table(exposures, shielded, length) {
-    choose_shields returned shielded and exposures == @totals.exposures and length == @totals.length
-  }
-
-  claim before report.bit_table(exposures) { exposures == @totals.exposures }
-  claim before report.shield_summary(scores, shielded) {
-    choose_shields(scores: scores) returned shielded
-  }
-
-  claim before report.coverage_by_line(listed, scores_by_run, shielded) {
-    listed == entries and scores_by_run == @scores_by_run and choose_shields returned shielded
-  }
+  claim before sections.choose_shields(_, scores, _) { totals.are_scores_of(scores, @totals.runs) }
 
   // A refutation is passed on.
   claim if succeeds { @check.refutation is none }
   claim if print never failed and @check.refutation is not none { fails Failure.refuted(_) }
 
-  scores = exposure.scores_of(@totals.exposures)
-  shielded = choose_shields(options, scores, @scores_by_run)
+  analysis = Analysis {
+    exposures: @totals.exposures,
+    length: @totals.length,
+    scores_by_run: @scores_by_run,
+    entries,
+  }
+
   print(@summaries)
   print(report.mission_length(@totals.length))
-  print(report.register_table(@totals.exposures, shielded, @totals.length))
-  if options.bits { print(report.bit_table(@totals.exposures)) }
-  if options.trace > 0 { print(@trace) }
-  print(report.shield_summary(scores, shielded))
-  print(report.coverage_by_line(entries, @scores_by_run, shielded))
+  print_sections(options, analysis, trace: () => @traces)
   @check.conclude()
 }
 
