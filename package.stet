@@ -4,4 +4,5 @@ stet 55 sha384:26ddffcae810c9e652173bd82c143449b901fbec22662ef3d37be99e9c436ea6b
 limits src/main.stet
   // A mission names its programs, and they may be outside its folder.
   may read anything
-  only src/main, src/command/ may use files, system.any_setting
+  only src/command/streams may use files
+  only src/command/mission_command may use system.any_setting

@@ -9,12 +9,12 @@ import ./options { Options }
 import ./streams { print }
 
 // `refutation` is the error for the first flip that was marked harmless and did harm.
-pub type FlipCheck { tally: Tally, pub readonly refutation: Text? }
+internal type FlipCheck { tally: Tally, pub readonly refutation: Text? }
 
-pub fn FlipCheck.new() -> FlipCheck { FlipCheck { tally: Tally(), refutation: none } }
+internal fn FlipCheck.new() -> FlipCheck { FlipCheck { tally: Tally(), refutation: none } }
 
 // If this run gives the refutation, that starts with `error_prefix`.
-pub fn FlipCheck.add_run(
+internal fn FlipCheck.add_run(
   edit self,
   options: Options,
   program: Program,
@@ -34,7 +34,7 @@ pub fn FlipCheck.add_run(
   @add_flips(program, run, flips, error_prefix)
 }
 
-pub fn FlipCheck.add_flips(
+internal fn FlipCheck.add_flips(
   edit self,
   program: Program,
   run: Run,
@@ -56,12 +56,12 @@ spec fn all_pass(flips: [Flip], program: Program, run: Run) -> Bool {
 }
 
 // Whether no flip that was marked harmless has done harm, in any run so far.
-pub spec fn all_flips_passed() -> Bool {
+internal spec fn all_flips_passed() -> Bool {
   every FlipCheck.add_flips(_, program, run, flips, _) returned _ { all_pass(flips, program, run) }
 }
 
 // Prints the report's last section, and then fails if the analysis was refuted.
-pub fn FlipCheck.conclude(self) {
+internal fn FlipCheck.conclude(self) {
   claim if succeeds { @refutation is none }
   claim if fails Failure.refuted(_) { @refutation is not none }
   claim if print never failed and @refutation is not none { fails Failure.refuted(_) }

@@ -7,16 +7,16 @@ import ./failure { Failure }
 import ./streams { read_source }
 
 // A program to run, alone or on a line of a mission.
-pub data Job {
+internal data Job {
   name: Str,                 // its file, as the user wrote it
   path: Path?,               // none for standard input
   settings: [Setting] = [],  // only a mission has any
   error_prefix: Str = "",    // for a mission to say which line an error is about
 }
 
-pub data Execution { assembly: Assembly, run: Run }
+internal data Execution { assembly: Assembly, run: Run }
 
-pub fn Job.execute(self, max_cycles: Int) -> Execution {
+internal fn Job.execute(self, max_cycles: Int) -> Execution {
   // A program that's malformed, has no instruction, crashes or never stops gets an error, and so
   // does a setting that's refused.
   claim if assembler.assemble failed or recording.record failed { fails Failure.bad_program(_) }

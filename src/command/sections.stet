@@ -11,7 +11,7 @@ import ./options { Options, default_shields }
 import ./streams { print }
 
 // What was found in one run, or in all of a mission's.
-pub data Analysis {
+internal data Analysis {
   exposures: [Exposure],
   length: Int,               // in cycles
   scores_by_run: [Scores],   // each run's own
@@ -20,7 +20,7 @@ pub data Analysis {
 
 // `trace` gives what `trace_section` does. It's a function so that a lone program's trace, which
 // may be huge, is only made when its turn comes and isn't kept afterward.
-pub fn print_sections(options: Options, analysis: Analysis, trace: fn() -> Text) {
+internal fn print_sections(options: Options, analysis: Analysis, trace: fn() -> Text) {
   // The registers are chosen by those times and each run's scores, as the user asked.
   claim before choose_shields(given, scores, scores_by_run) {
     given == options
@@ -58,7 +58,7 @@ pub fn print_sections(options: Options, analysis: Analysis, trace: fn() -> Text)
 }
 
 // It's empty unless the user asked for a trace.
-pub fn trace_section(options: Options, execution: Execution) -> Text {
+internal fn trace_section(options: Options, execution: Execution) -> Text {
   if options.trace == 0 { return "" }
   report.trace_table(execution.assembly, execution.run, options.from, options.trace)
 }

@@ -1,9 +1,11 @@
 // These tests run the real main with --mission, on a simulated machine.
+import cli
 import server/scenarios { CommandResult, run_command, write_file }
-import ./command/harness { ShieldLimit, expected_choice, lines_of, refused, with_tool }
-import ./cover { Percent }
-import ./examples { table_sum }
-import ./injection { Flip }
+import ./harness { ShieldLimit, expected_choice, lines_of, refused, with_tool }
+import ../cover { Percent }
+import ../examples { table_sum }
+import ../injection { Flip }
+import ./failure { report_failure }
 
 const programs: List<(Text, Text)> = [
   ("word.asm", "mov r1, 7\nout r1\n"),

@@ -1,9 +1,9 @@
 // These tests run the real main on a simulated machine.
 import server/scenarios { CommandResult, run_command, start_command, write_file }
-import ./assembler
-import ./command/harness { ShieldLimit, expected_choice, lines_of, refused, with_tool }
-import ./reference
-import ./examples { table_sum }
+import ../assembler
+import ./harness { ShieldLimit, expected_choice, lines_of, refused, with_tool }
+import ../reference
+import ../examples { table_sum }
 
 test "the report begins with the run's length and outputs" with scenarios {
   with_tool(() => {

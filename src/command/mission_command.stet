@@ -1,5 +1,17 @@
 // What the command does with --mission.
-part of main
+import system
+import ../exposure
+import ../mission { Entry }
+import ../recording
+import ../report
+import ../scoring { Scores }
+import ../totals { Totals }
+import ./failure { Failure }
+import ./flip_check { FlipCheck, all_flips_passed }
+import ./job { Job }
+import ./options { Options }
+import ./sections { Analysis, print_sections, trace_section }
+import ./streams { print, read_source }
 
 // What's kept of a mission's runs. Nothing can be printed until the last one has ended, and each
 // run is dropped before the next one starts.
@@ -11,7 +23,7 @@ type Findings {
   check: FlipCheck = FlipCheck(),
 }
 
-fn examine_mission(options: Options) {
+pub fn examine(options: Options) {
   // Nothing is printed until every line has been run, and a line that fails gets no report.
   claim never uses Stdout except [print]
   claim never uses Console except [print]
