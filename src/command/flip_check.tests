@@ -1,6 +1,35 @@
 import server/scenarios { run_command }
 import ../examples
 import ./failure { report_failure }
+import ./harness { lines_of, with_tool }
+
+test "the report ends with what the sampled flips did" with scenarios {
+  with_tool(() => {
+    result = run_command("nibble.asm --samples 20")
+    expect result.exit_code == 0
+    expect result.stdout.contains("harmless       20         20             0        0        0\n")
+    expect run_command("- --samples 7", input: "out r1").stdout
+      .ends_with("vulnerable      7          0             7        0        0\n")
+    expect run_command("nibble.asm --samples 0").stdout
+      .ends_with("No bits were flipped to check this.\n")
+    expect run_command("countdown.asm --seed 5") == run_command("countdown.asm --seed 5")
+    expect run_command("countdown.asm --seed 5") != run_command("countdown.asm --seed 6")
+  })
+}
+
+test "a flip that sends a load outside the data is counted as a crash" with scenarios {
+  with_tool(() => {
+    expect lines_of(run_command("- --samples 6 --seed 9", input: ".word 0\nload r2, [r1]\n"))
+        .last_items(5)
+      == [
+        "Checked by flipping one bit in each of 12 reruns:",
+        "",
+        "marked flips unchanged wrong output crashed overran",
+        "harmless 6 6 0 0 0",
+        "vulnerable 6 0 0 6 0",
+      ]
+  })
+}
 
 test "the first harmless flip that did harm is named, with the harm that it did" {
   example = examples.of(".word 0\nout 0\nload r1, [r2]")

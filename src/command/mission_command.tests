@@ -1,11 +1,10 @@
-// These tests run the real main with --mission, on a simulated machine.
 import cli
 import server/scenarios { CommandResult, run_command, write_file }
-import ./harness { ShieldLimit, expected_choice, lines_of, refused, with_tool }
 import ../cover { Percent }
 import ../examples { table_sum }
 import ../injection { Flip }
 import ./failure { report_failure }
+import ./harness { ShieldLimit, expected_choice, lines_of, refused, with_tool }
 
 const programs: List<(Text, Text)> = [
   ("word.asm", "mov r1, 7\nout r1\n"),
@@ -33,6 +32,8 @@ fn run_mission(text: Str, options: Str = "", file: Str = "m.txt") -> CommandResu
   write_file(file, text)
   run_command("--mission {file} {options}")
 }
+
+// The report
 
 test "the shields are chosen for the whole mission, and a rare run may get none" with scenarios {
   var unused = ""
@@ -105,6 +106,55 @@ test "a run with nothing vulnerable says so, unless they all have nothing" with 
   })
 }
 
+test "a mission of one run that happens once has that run's report" (seed: Int) with scenarios {
+  with_tool(programs, () => {
+    write_file("p.asm", examples.generated(seed).source)
+    options = "--bits --outputs --trace 5 --from 2 --samples 3 --seed {seed} -p 2"
+    var lines = run_command("p.asm {options}").stdout.lines().map(line => "{line}")
+    length: Text = lines[0].words().list()[3]
+    at = lines.find_where(line => line.starts_with("Protect")) else panic("r0 is always output")
+    lines.insert(at + 1, "Line 1: {lines[at].cut('(').1?.trim_suffix(").") else ""} covered.")
+    lines.insert(1, "The mission takes {length} cycles.")
+    expect run_mission("p.asm", options).stdout == "Line 1 (p.asm x1): {lines.join("\n")}\n"
+  })
+}
+
+test "the longest mission is reported exactly, and a longer one is refused" with scenarios {
+  with_tool(programs, () => {
+    lines = lines_of(run_mission("long.asm x1000000000\n", "--samples 0"))
+    expect lines[1] == "The mission takes 1,000,000,000,000,000 cycles."
+    all = "31,999,968,000,000,000"
+    expect lines.has("r1 {all} 32,000,000,000 99.9% 99999999 99999999 99999999 99999999 protect")
+    expect lines.has("Protect r1. That covers {all} of {all} vulnerable bit-cycles (100.0%).")
+    expect run_mission("long.asm x1000000000\nidle.asm\nidle.asm", "--samples 0")
+      == refused(1, "m.txt:2: with x1, the mission takes more than 1,000,000,000,000,000 cycles")
+  })
+}
+
+test "--outputs and --max-cycles apply to each run, whatever its count" with scenarios {
+  with_tool(programs, () => {
+    text = "countdown.asm x9\ncountdown.asm"
+    expect run_mission(text, "--max-cycles 31").stdout.count(": 10 9 8 7 6 5 4 3 ...\n") == 2
+    expect run_mission(text, "--outputs").stdout.count(": 10 9 8 7 6 5 4 3 2 1\n") == 2
+    expect run_mission(text, "--max-cycles 30") == refused(
+      1,
+      "m.txt:1: countdown.asm:4: still running after 30 cycles; raise --max-cycles to go on",
+    )
+  })
+}
+
+test "--trace needs a mission of one run, which may happen many times" with scenarios {
+  with_tool(programs, () => {
+    expect lines_of(run_mission("; one\nword.asm x50\n\n", "--trace 9"))
+      .has("1 2 out r1 r1=ffffffff")
+    expect run_mission("word.asm\nword.asm", "--trace 0 --from 1").exit_code == 0
+    expect run_mission("word.asm\n{each("word.asm", "crash.asm")}", "--trace 1")
+      == refused(2, "--trace: needs a mission of one run, not 2 (see --help)")
+  })
+}
+
+// Covering a share
+
 test "--cover covers every line's run, however rare" with scenarios {
   with_tool(programs, () => {
     text = "often.asm x100\nrare.asm v=5\nnothing.asm x3\n"
@@ -138,6 +188,36 @@ test "--cover takes all sixteen shields if a rare run needs the lowest score" wi
     expect lines.count(line => line.ends_with(" protect")) == 16
   })
 }
+
+// Returns each line's share, in whole percents.
+fn whole_shares(result: CommandResult) -> List<Int> {
+  lines_of(result).filter_map(line => {
+    ["Line", _, share, "covered."] = line.words().list() else return none
+    share.cut('.').0.to_int()
+  })
+}
+
+type DrawnPrograms = List<(Int, mission.RunCount)> where 1 <= it.size <= 3
+
+test "--cover meets the share in each line, and any lower count of shields misses it" (
+  runs: DrawnPrograms,
+  percent: Percent,
+) with scenarios {
+  with_tool(programs, () => {
+    var text = ""
+    for at, (seed, count) in runs {
+      write_file("{at}.asm", examples.generated(seed).source)
+      text.add("{at}.asm x{count}\n")
+    }
+
+    result = run_mission(text, "--samples 0 --cover {percent}")
+    expect whole_shares(result).count(share => share >= percent) == runs.size
+    fewer = lines_of(result).count(line => line.ends_with(" protect")) - 1
+    expect whole_shares(run_mission(text, "--samples 0 -p {fewer}")).any(share => share < percent)
+  })
+}
+
+// Files and their names
 
 test "a program is found from the mission's folder, or for -, the current one" with scenarios {
   with_tool(programs, () => {
@@ -194,135 +274,7 @@ test "no control character in a mission or its program reaches the terminal" wit
   })
 }
 
-test "--outputs and --max-cycles apply to each run, whatever its count" with scenarios {
-  with_tool(programs, () => {
-    text = "countdown.asm x9\ncountdown.asm"
-    expect run_mission(text, "--max-cycles 31").stdout.count(": 10 9 8 7 6 5 4 3 ...\n") == 2
-    expect run_mission(text, "--outputs").stdout.count(": 10 9 8 7 6 5 4 3 2 1\n") == 2
-    expect run_mission(text, "--max-cycles 30") == refused(
-      1,
-      "m.txt:1: countdown.asm:4: still running after 30 cycles; raise --max-cycles to go on",
-    )
-  })
-}
-
-test "the longest mission is reported exactly, and a longer one is refused" with scenarios {
-  with_tool(programs, () => {
-    lines = lines_of(run_mission("long.asm x1000000000\n", "--samples 0"))
-    expect lines[1] == "The mission takes 1,000,000,000,000,000 cycles."
-    all = "31,999,968,000,000,000"
-    expect lines.has("r1 {all} 32,000,000,000 99.9% 99999999 99999999 99999999 99999999 protect")
-    expect lines.has("Protect r1. That covers {all} of {all} vulnerable bit-cycles (100.0%).")
-    expect run_mission("long.asm x1000000000\nidle.asm\nidle.asm", "--samples 0")
-      == refused(1, "m.txt:2: with x1, the mission takes more than 1,000,000,000,000,000 cycles")
-  })
-}
-
-test "a bad line gets no report, even after a good one" with scenarios {
-  (line, exit_code, message) = each(
-    ("word.asm x0", 1, "expected a count from x1 to x1000000000, or a setting, not 'x0'"),
-    ("typo.asm", 1, "typo.asm:2: 'fly' isn't an instruction"),
-    ("crash.asm x2", 1, "crash.asm:3: cycle 1 used address 5, outside the data"),
-    ("sum.asm tab=1,2,3,4", 1, "tab=1,2,3,4: 'tab' has room for 3 words, not 4"),
-    ("pick.asm index=3", 1, "pick.asm:4: cycle 1 used address 3, outside the data"),
-    ("lost.asm x2", 2, "\"lost.asm\": no such file or folder"),
-  )
-  with_tool(programs, () => {
-    expect run_mission("word.asm\n{line}\nword.asm") == refused(u8(exit_code), "m.txt:2: {message}")
-  })
-}
-
-test "a program with no instruction doesn't meet --cover, whatever its line sets" with scenarios {
-  (file, rest) =
-    each(("empty.asm", ""), ("table.asm", "x5"), ("table.asm", "tab=3"), ("empty.asm", "tab=3"))
-  with_tool(programs, () => {
-    write_file("table.asm", "; the code was lost\ntab: .word 1, 2\n")
-    expect run_mission("word.asm\n{file} {rest}\n", "--cover 100")
-      == refused(1, "m.txt:2: {file}: the program has no instruction")
-  })
-}
-
-test "a mission that's empty or missing gets no report" with scenarios {
-  with_tool(programs, () => {
-    expect run_mission(each("", "; word.asm\n\n"))
-      == refused(1, "m.txt: a mission needs at least one run")
-    expect run_command("--mission x") == refused(2, "\"x\": no such file or folder")
-  })
-}
-
-// Returns the numbers in the table of flips, row after row.
-fn flip_counts(result: CommandResult) -> List<Int> {
-  lines_of(result).last_items(2).flat_map(row => row.words().filter_map(word => word.to_int()))
-}
-
-test "the table of flips adds up each kind of harm in all the lines" with scenarios {
-  with_tool(programs, () => {
-    write_file("say.asm", "out r1\n")
-    write_file("fetch.asm", ".word 0\nload r2, [r1]\n")
-    write_file("wait.asm", "spin: bne r1, 0, spin\n")
-    result = run_mission("say.asm x1000\nfetch.asm\nwait.asm x2\nsay.asm\n", "--samples 5")
-    expect result.exit_code == 0
-    expect lines_of(result).last_items(2) == ["harmless 5 5 0 0 0", "vulnerable 20 0 10 5 5"]
-  })
-}
-
-test "each run gets the flips that it would alone, whatever its count" (seed: Int) with scenarios {
-  with_tool(programs, () => {
-    options = "--samples 9 --seed {seed}"
-    first = flip_counts(run_command("countdown.asm {options}"))
-    second = flip_counts(run_command("byte.asm {options}"))
-    expect flip_counts(run_mission("countdown.asm x50\nbyte.asm\nidle.asm\nbyte.asm x7", options))
-      == List.filled_by(10, at => first[at] + 2 * second[at])
-  })
-}
-
-// The analysis is never wrong, so this stands in for main, and gives the check wrong verdicts.
-fn mission_with_wrong_verdicts() -> u8 {
-  options = cli.read<Options>("mattered") catch error { return cli.report(error) }
-  example = examples.of("mov r1, 7\nout r1") catch _ { panic("the example should run") }
-  var findings = Findings {}
-  for index, cycle in [0, 1, 1, 0] {
-    flip = Flip { cycle, register: 1, bit: 3, is_vulnerable: false }
-    findings.check.add_flips(example.program, example.run, [flip], line_prefix(options, index + 1))
-  }
-
-  findings.print_report(options, []) catch failure { return report_failure(failure) }
-  0
-}
-
-test "a harmless flip that did harm ends a mission with 4, and its line is named" with scenarios {
-  scenarios.run(mission_with_wrong_verdicts, autostart: false, () => {
-    result = run_command("--mission m.txt")
-    expect result.exit_code == 4
-    expect lines_of(result).has("harmless 4 2 2 0 0")
-    expect result.stderr
-      == "mattered: m.txt:2: the analysis is wrong: bit 3 of r1 was marked harmless "
-        + "before cycle 1, but a flip there did harm (wrong output)\n"
-  })
-}
-
-test "a mission of one run that happens once has that run's report" (seed: Int) with scenarios {
-  with_tool(programs, () => {
-    write_file("p.asm", examples.generated(seed).source)
-    options = "--bits --outputs --trace 5 --from 2 --samples 3 --seed {seed} -p 2"
-    var lines = run_command("p.asm {options}").stdout.lines().map(line => "{line}")
-    length: Text = lines[0].words().list()[3]
-    at = lines.find_where(line => line.starts_with("Protect")) else panic("r0 is always output")
-    lines.insert(at + 1, "Line 1: {lines[at].cut('(').1?.trim_suffix(").") else ""} covered.")
-    lines.insert(1, "The mission takes {length} cycles.")
-    expect run_mission("p.asm", options).stdout == "Line 1 (p.asm x1): {lines.join("\n")}\n"
-  })
-}
-
-test "--trace needs a mission of one run, which may happen many times" with scenarios {
-  with_tool(programs, () => {
-    expect lines_of(run_mission("; one\nword.asm x50\n\n", "--trace 9"))
-      .has("1 2 out r1 r1=ffffffff")
-    expect run_mission("word.asm\nword.asm", "--trace 0 --from 1").exit_code == 0
-    expect run_mission("word.asm\n{each("word.asm", "crash.asm")}", "--trace 1")
-      == refused(2, "--trace: needs a mission of one run, not 2 (see --help)")
-  })
-}
+// Settings
 
 test "neither a setting nor a store carries over to another line" with scenarios {
   with_tool(programs, () => {
@@ -428,30 +380,89 @@ test "a mission adds up what its programs give alone, with the settings in their
   })
 }
 
-// Returns each line's share, in whole percents.
-fn whole_shares(result: CommandResult) -> List<Int> {
-  lines_of(result).filter_map(line => {
-    ["Line", _, share, "covered."] = line.words().list() else return none
-    share.cut('.').0.to_int()
+// The flips
+
+test "the table of flips adds up each kind of harm in all the lines" with scenarios {
+  with_tool(programs, () => {
+    write_file("say.asm", "out r1\n")
+    write_file("fetch.asm", ".word 0\nload r2, [r1]\n")
+    write_file("wait.asm", "spin: bne r1, 0, spin\n")
+    result = run_mission("say.asm x1000\nfetch.asm\nwait.asm x2\nsay.asm\n", "--samples 5")
+    expect result.exit_code == 0
+    expect lines_of(result).last_items(2) == ["harmless 5 5 0 0 0", "vulnerable 20 0 10 5 5"]
   })
 }
 
-type DrawnPrograms = List<(Int, mission.RunCount)> where 1 <= it.size <= 3
+// Returns the numbers in the table of flips, row after row.
+fn flip_counts(result: CommandResult) -> List<Int> {
+  lines_of(result).last_items(2).flat_map(row => row.words().filter_map(word => word.to_int()))
+}
 
-test "--cover meets the share in each line, and any lower count of shields misses it" (
-  runs: DrawnPrograms,
-  percent: Percent,
-) with scenarios {
+test "each run gets the flips that it would alone, whatever its count" (seed: Int) with scenarios {
   with_tool(programs, () => {
-    var text = ""
-    for at, (seed, count) in runs {
-      write_file("{at}.asm", examples.generated(seed).source)
-      text.add("{at}.asm x{count}\n")
-    }
+    options = "--samples 9 --seed {seed}"
+    first = flip_counts(run_command("countdown.asm {options}"))
+    second = flip_counts(run_command("byte.asm {options}"))
+    expect flip_counts(run_mission("countdown.asm x50\nbyte.asm\nidle.asm\nbyte.asm x7", options))
+      == List.filled_by(10, at => first[at] + 2 * second[at])
+  })
+}
 
-    result = run_mission(text, "--samples 0 --cover {percent}")
-    expect whole_shares(result).count(share => share >= percent) == runs.size
-    fewer = lines_of(result).count(line => line.ends_with(" protect")) - 1
-    expect whole_shares(run_mission(text, "--samples 0 -p {fewer}")).any(share => share < percent)
+// The analysis is never wrong, so this stands in for main, and gives the check wrong verdicts.
+fn mission_with_wrong_verdicts() -> u8 {
+  options = cli.read<Options>("mattered") catch error { return cli.report(error) }
+  example = examples.of("mov r1, 7\nout r1") catch _ { panic("the example should run") }
+  var findings = Findings {}
+  for index, cycle in [0, 1, 1, 0] {
+    flip = Flip { cycle, register: 1, bit: 3, is_vulnerable: false }
+    findings.check.add_flips(example.program, example.run, [flip], line_prefix(options, index + 1))
+  }
+
+  findings.print_report(options, []) catch failure { return report_failure(failure) }
+  0
+}
+
+test "a harmless flip that did harm ends a mission with 4, and its line is named" with scenarios {
+  scenarios.run(mission_with_wrong_verdicts, autostart: false, () => {
+    result = run_command("--mission m.txt")
+    expect result.exit_code == 4
+    expect lines_of(result).has("harmless 4 2 2 0 0")
+    expect result.stderr
+      == "mattered: m.txt:2: the analysis is wrong: bit 3 of r1 was marked harmless "
+        + "before cycle 1, but a flip there did harm (wrong output)\n"
+  })
+}
+
+// Missions that get no report
+
+test "a bad line gets no report, even after a good one" with scenarios {
+  (line, exit_code, message) = each(
+    ("word.asm x0", 1, "expected a count from x1 to x1000000000, or a setting, not 'x0'"),
+    ("typo.asm", 1, "typo.asm:2: 'fly' isn't an instruction"),
+    ("crash.asm x2", 1, "crash.asm:3: cycle 1 used address 5, outside the data"),
+    ("sum.asm tab=1,2,3,4", 1, "tab=1,2,3,4: 'tab' has room for 3 words, not 4"),
+    ("pick.asm index=3", 1, "pick.asm:4: cycle 1 used address 3, outside the data"),
+    ("lost.asm x2", 2, "\"lost.asm\": no such file or folder"),
+  )
+  with_tool(programs, () => {
+    expect run_mission("word.asm\n{line}\nword.asm") == refused(u8(exit_code), "m.txt:2: {message}")
+  })
+}
+
+test "a program with no instruction doesn't meet --cover, whatever its line sets" with scenarios {
+  (file, rest) =
+    each(("empty.asm", ""), ("table.asm", "x5"), ("table.asm", "tab=3"), ("empty.asm", "tab=3"))
+  with_tool(programs, () => {
+    write_file("table.asm", "; the code was lost\ntab: .word 1, 2\n")
+    expect run_mission("word.asm\n{file} {rest}\n", "--cover 100")
+      == refused(1, "m.txt:2: {file}: the program has no instruction")
+  })
+}
+
+test "a mission that's empty or missing gets no report" with scenarios {
+  with_tool(programs, () => {
+    expect run_mission(each("", "; word.asm\n\n"))
+      == refused(1, "m.txt: a mission needs at least one run")
+    expect run_command("--mission x") == refused(2, "\"x\": no such file or folder")
   })
 }

@@ -9,6 +9,10 @@ test "the options have the defaults that README.md gives" with scenarios {
   })
 }
 
+test "the help gives the usage" with scenarios {
+  with_tool(() => { expect run_command("--help").stdout.contains("usage") })
+}
+
 test "the help gives --cover, and the default that it replaces" with scenarios {
   with_tool(() => {
     lines = lines_of(run_command("--help"))
@@ -100,6 +104,7 @@ test "up to 1,000,000 samples are allowed, as the help says" with scenarios {
 
 test "other bad options aren't blamed on the limit on samples" with scenarios {
   with_tool(() => {
+    expect run_command("nibble.asm --max-cycles -1").exit_code == 2
     expect run_command("nibble.asm --samples many")
       == refused(2, "--samples has to be an integer (see --help)")
     expect run_command("nibble.asm --trace -1")
