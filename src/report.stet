@@ -158,7 +158,8 @@ pub fn refutation(trial: Trial) -> Text {
 
 // It rounds down, so that 100% means all. A thousand times a mission's score may not fit in an Int.
 fn percent(part: Int, whole: Int) -> Text {
-  if whole == 0 { return "-" }
+  require whole > 0
+
   tenths = 1000 * i128(part) / whole
   "{tenths / 10}.{tenths % 10}%"
 }

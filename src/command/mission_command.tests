@@ -411,20 +411,23 @@ test "each run gets the flips that it would alone, whatever its count" (seed: In
 // The analysis is never wrong, so this stands in for main, and gives the check wrong verdicts.
 fn mission_with_wrong_verdicts() -> u8 {
   options = cli.read<Options>("mattered") catch error { return cli.report(error) }
-  example = examples.of("mov r1, 7\nout r1") catch _ { panic("the example should run") }
+  example = examples.of(examples.nibble) catch _ { panic("the example should run") }
+  entries = List.filled_by(4, at => Entry { line_number: at + 1, file: "nibble.asm" })
   var findings = Findings {}
-  for index, cycle in [0, 1, 1, 0] {
+  for at, cycle in [0, 1, 1, 0] {
+    findings.add(options, entries[at]) catch failure { return report_failure(failure) }
     flip = Flip { cycle, register: 1, bit: 3, is_vulnerable: false }
-    findings.check.add_flips(example.program, example.run, [flip], line_prefix(options, index + 1))
+    findings.check.add_flips(example.program, example.run, [flip], line_prefix(options, at + 1))
   }
 
-  findings.print_report(options, []) catch failure { return report_failure(failure) }
+  findings.print_report(options, entries) catch failure { return report_failure(failure) }
   0
 }
 
 test "a harmless flip that did harm ends a mission with 4, and its line is named" with scenarios {
   scenarios.run(mission_with_wrong_verdicts, autostart: false, () => {
-    result = run_command("--mission m.txt")
+    write_file("nibble.asm", examples.nibble)
+    result = run_command("--mission m.txt --samples 0")
     expect result.exit_code == 4
     expect lines_of(result).has("harmless 4 2 2 0 0")
     expect result.stderr
