@@ -1,6 +1,7 @@
 // Turns assembly text into a Program. README.md describes the language.
 import ./alu { Condition, Operation, Word }
 import ./machine { Instruction, Machine, Operand, Program, Register }
+import ./syntax { Mistake }
 
 // The processor has room for this many instructions, and as many words of data.
 const capacity = 1 << 24
@@ -10,11 +11,6 @@ pub data Origin { line_number: Int, text: Text }
 
 // There's one origin for each instruction.
 pub data Assembly { program: Program, origins: List<Origin>, labels: Labels = Labels {} }
-
-pub data Error { line_number: Int, message: Text }
-
-// An Error whose line isn't known yet.
-pub data Mistake { message: Text }
 
 type Statement { line_number: Int, text: Str, mnemonic: Str, operands: List<Str> }
 
@@ -56,12 +52,10 @@ pub fn assemble(source: Str) -> Assembly {
   }
 
   var layout = Layout {}
-  for index, line in split_lines(source) {
+  for index, line in syntax.split_lines(source) {
     invariant layout.code_size == instruction_count(layout.statements)
 
-    layout.add_line(index + 1, line) catch mistake {
-      fail Error { line_number: index + 1, message: mistake.message }
-    }
+    layout.add_line(index + 1, line) catch mistake { fail mistake.on_line(index + 1) }
   }
 
   layout.place_waiting_labels(:code, layout.code_size, statement_line: none)
@@ -72,25 +66,13 @@ pub fn assemble(source: Str) -> Assembly {
     invariant every Statement.encode(_, _, end) returned _ { end == layout.code_size }
 
     assembly.add(statement, layout.labels, end: Word(layout.code_size)) catch mistake {
-      fail Error { line_number: statement.line_number, message: mistake.message }
+      fail mistake.on_line(statement.line_number)
     }
   }
 
   assembly.labels = take layout.labels
   assembly
 }
-
-// `lines` takes away each LF and CR LF, so any CR that's left is a line ending of its own.
-pub fn split_lines(source: Str) -> List<Str> {
-  var lines = List<Str>()
-  for stretch in source.lines() {
-    for line in stretch.split('\r') { lines.push(line) }
-  }
-
-  lines
-}
-
-pub fn without_comment(line: Str) -> Str { line.cut(';').0.trim() }
 
 spec fn instruction_count(statements: [Statement]) -> Int {
   statements.count(each => each.mnemonic != ".word" and each.mnemonic != ".space")
@@ -99,7 +81,7 @@ spec fn instruction_count(statements: [Statement]) -> Int {
 fn Layout.add_line(edit self, line_number: Int, line: Str) {
   from line
 
-  var text = without_comment(line)
+  var text = syntax.without_comment(line)
   while text.cut(':') is (label, some(rest)) {
     @add_label(line_number, label.trim())
     text = rest.trim()
@@ -129,7 +111,7 @@ fn Layout.add_line(edit self, line_number: Int, line: Str) {
 fn Layout.add_label(edit self, line_number: Int, label: Str) {
   from label
 
-  if not is_label(label) { fail Mistake { message: "'{label}' can't be a label" } }
+  if not syntax.is_label(label) { fail Mistake { message: "'{label}' can't be a label" } }
   if @labels.places.has(label) { fail Mistake { message: "'{label}' is defined twice" } }
   @labels.places[label] = Place { section: :code, address: 0 }
   @waiting_labels.push(WaitingLabel { name: label, line_number })
@@ -163,7 +145,7 @@ fn Statement.data_size(self) -> Int {
   }
 
   @expect_operands(1)
-  count = parse_natural(@operands[0])
+  count = syntax.parse_natural(@operands[0])
     else fail Mistake { message: "expected a number of words, not '{@operands[0]}'" }
 
   count
@@ -387,13 +369,13 @@ fn Labels.address(self, text: Str) -> (Operand, Word) {
 }
 
 fn Labels.operand(self, text: Str, used_in: Section? = none) -> Operand {
-  if looks_like_register(text) { return :register(register(text)) }
+  if syntax.looks_like_register(text) { return :register(register(text)) }
   :constant(@constant(text, used_in))
 }
 
 // `used_in` is the section that the constant is an address in, or none if it's just a value.
 fn Labels.constant(self, text: Str, used_in: Section? = none) -> Word {
-  if is_label(text) {
+  if syntax.is_label(text) {
     place = @places.get(text) else fail Mistake { message: "'{text}' isn't defined" }
     if place.is_in_doubt and used_in != :code {
       fail Mistake {
@@ -411,7 +393,7 @@ fn Labels.constant(self, text: Str, used_in: Section? = none) -> Word {
     return place.address
   }
 
-  parse_number(text)
+  syntax.parse_number(text)
     else fail Mistake { message: "expected a label or a 32-bit number, not '{text}'" }
 }
 
@@ -423,34 +405,5 @@ pub fn Labels.span(self, label: Str) -> Span {
 }
 
 fn register(text: Str) -> Register {
-  parse_register(text) else fail Mistake { message: "expected r0 to r15, not '{text}'" }
-}
-
-fn parse_register(text: Str) -> Register? {
-  Register.of(try (try text.strip_prefix("r")).parse_digits(10))
-}
-
-// This includes r16, so that it's reported as a bad register and not as a missing label.
-fn looks_like_register(text: Str) -> Bool {
-  text.size > 1 and text[0] == 'r' and text.bytes[1..].all(byte => byte.is_digit())
-}
-
-fn is_label(text: Str) -> Bool {
-  not text.is_empty()
-    and not text[0].is_digit()
-    and text.bytes.all(byte => byte.is_letter() or byte.is_digit() or byte == '_')
-    and not looks_like_register(text)
-}
-
-// A negative number is stored in two's complement.
-pub fn parse_number(text: Str) -> Word? {
-  digits = text.strip_prefix("-") else return parse_natural(text)
-  magnitude = try parse_natural(digits)
-  if magnitude > alu.sign_bit { none } else { 0 -% magnitude }
-}
-
-fn parse_natural(text: Str) -> Word? {
-  if text.strip_prefix("0x") is some(digits) { return Word.of(try digits.parse_digits(16)) }
-  if text.strip_prefix("0b") is some(digits) { return Word.of(try digits.parse_digits(2)) }
-  Word.of(try text.parse_digits(10))
+  syntax.parse_register(text) else fail Mistake { message: "expected r0 to r15, not '{text}'" }
 }

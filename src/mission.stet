@@ -1,6 +1,6 @@
 // Reads the text of a mission, which has a run on each line. README.md describes the format.
-import ./assembler { Mistake }
 import ./setting { Setting }
+import ./syntax { Mistake }
 
 const max_count = 1_000_000_000
 
@@ -10,17 +10,12 @@ pub type RunCount = Int where 1 <= it <= max_count
 // A line that has a run. `file` is its program's, as written.
 pub data Entry { line_number: Int, file: Text, count: RunCount = 1, settings: List<Setting> = [] }
 
-pub data Error { line_number: Int, message: Text }
-
 pub fn parse(source: Str) -> List<Entry> {
   var entries = List<Entry>()
-  for index, line in assembler.split_lines(source) {
-    fields = assembler.without_comment(line).words().list()
+  for index, line in syntax.split_lines(source) {
+    fields = syntax.without_comment(line).words().list()
     if fields.is_empty() { continue }
-    entry = parse_entry(index + 1, fields) catch mistake {
-      fail Error { line_number: index + 1, message: mistake.message }
-    }
-
+    entry = parse_entry(index + 1, fields) catch mistake { fail mistake.on_line(index + 1) }
     entries.push(entry)
   }
 

@@ -1,6 +1,7 @@
 // A mission's settings, such as `rate=400,-400`, which replace words of a program's data.
 import ./alu { Word }
-import ./assembler { Labels, Mistake }
+import ./assembler { Labels }
+import ./syntax { Mistake }
 
 // `text` is the whole setting, as written.
 pub data Setting { text: Text, label: Text, words: List<Word> }
@@ -10,7 +11,7 @@ pub fn parse(text: Str) -> Setting {
   if label.is_empty() { fail not_a_setting(text) }
   var words = List<Word>()
   for number in numbers.split(',') {
-    word = assembler.parse_number(number)
+    word = syntax.parse_number(number)
       else fail Mistake { message: "{text}: expected a 32-bit number, not '{number}'" }
 
     words.push(word)

@@ -5,6 +5,7 @@ import ../mission { Entry }
 import ../recording
 import ../report
 import ../scoring { Scores }
+import ../syntax
 import ../totals { Totals }
 import ./failure { Failure }
 import ./flip_check { FlipCheck, all_flips_passed }
@@ -45,7 +46,7 @@ pub fn examine(options: Options) {
   claim if succeeds { all_flips_passed() }
   claim if Findings.print_report failed Failure.refuted(_) { fails Failure.refuted(_) }
 
-  entries = mission.parse(read_source(options.program.path())) catch mission.Error(error) {
+  entries = mission.parse(read_source(options.program.path())) catch syntax.Error(error) {
     fail Failure.bad_mission(line_prefix(options, error.line_number) + error.message)
   }
 
