@@ -1,6 +1,7 @@
 // Turns assembly text into a Program. README.md describes the language.
 import ./alu { Condition, Operation, Word }
 import ./machine { Instruction, Machine, Operand, Program, Register }
+import ./rewriting { computation, sets }
 import ./syntax { Mistake }
 
 // The processor has room for this many instructions, and as many words of data.
@@ -280,74 +281,6 @@ fn Statement.encode(self, labels: Labels, end: Word) -> Instruction {
     :output => Instruction { action: :output, left: labels.operand(@operands[0]) }
     :halt => Instruction { action: :jump, left: :constant(end) }
   }
-}
-
-// Whether all that the instruction does, in this state, is to put `word` in a register.
-spec fn sets(instruction: Instruction, state: Machine, target: Register, word: Word) -> Bool {
-  instruction.action is :compute(operation, into)
-    and into == target
-    and operation.apply(state.value_of(instruction.left), state.value_of(instruction.right)) == word
-}
-
-fn computation(operation: Operation, into: Register, left: Operand, right: Operand) -> Instruction {
-  claim every state: Machine {
-    sets(result, state, into, operation.apply(state.value_of(left), state.value_of(right)))
-  }
-
-  action = machine.Action.compute(operation, into)
-
-  // `xor r1, r1, r1` gives zero whatever r1 holds, so it overwrites r1 and doesn't read it.
-  if left == right and operation is :bit_xor | :subtract { return Instruction { action } }
-
-  // The analysis takes the right operand to be the mask.
-  if operation is :bit_and | :bit_or and left is :constant(_) and right is :register(_) {
-    return Instruction { action, left: right, right: left }
-  }
-
-  if as_mask_or_shift(operation, into, left, right) is some(instruction) { return instruction }
-  if operation is :multiply
-      and as_mask_or_shift(operation, into, right, left) is some(instruction) {
-    return instruction
-  }
-
-  Instruction { action, left, right }
-}
-
-// Returns the mask or shift that does the same as arithmetic by a constant power of two. The
-// analysis can see which bits that removes.
-fn as_mask_or_shift(
-  operation: Operation,
-  into: Register,
-  left: Operand,
-  right: Operand,
-) -> Instruction? {
-  :constant(power) = right else return none
-  if not power.is_power_of_two() { return none }
-  distance = Word(power.trailing_zeros())
-  (bitwise, word): (Operation, Word) = match operation {
-    :remainder => (:bit_and, power - 1)
-    :divide => (:shift_right, distance)
-    :multiply => (:shift_left, distance)
-    else => return none
-  }
-
-  Instruction { action: :compute(bitwise, into), left, right: :constant(word) }
-}
-
-// A constant mask or shift of a register is the same instruction if it's written as arithmetic, so
-// nothing that runs or analyzes the program can tell the two apart.
-pub proof fn arithmetic_is_mask_or_shift(into: Register, source: Register, distance: Word) {
-  require distance < 32
-
-  spec value = Operand.register(source)
-  spec power = Operand.constant(Word(1 << distance))
-  spec masked = computation(:bit_and, into, value, :constant(Word((1 << distance) - 1)))
-  spec shifted_right = computation(:shift_right, into, value, :constant(distance))
-  spec shifted_left = computation(:shift_left, into, value, :constant(distance))
-  claim computation(:remainder, into, value, power) == masked
-  claim computation(:divide, into, value, power) == shifted_right
-  claim computation(:multiply, into, value, power) == shifted_left
-  claim computation(:multiply, into, power, value) == shifted_left
 }
 
 // Reads [base], [base+offset] or [base-offset].
