@@ -1,5 +1,6 @@
 // Turns assembly text into a Program. README.md describes the language.
 import ./alu { Condition, Operation, Word }
+import ./labels { Labels, Section }
 import ./machine { Instruction, Machine, Operand, Program, Register }
 import ./rewriting { computation, sets }
 import ./syntax { Mistake }
@@ -11,34 +12,18 @@ const capacity = 1 << 24
 pub data Origin { line_number: Int, text: Text }
 
 // There's one origin for each instruction.
-pub data Assembly { program: Program, origins: List<Origin>, labels: Labels = Labels {} }
+pub data Assembly { program: Program, origins: List<Origin>, labels: Labels = Labels() }
 
 type Statement { line_number: Int, text: Str, mnemonic: Str, operands: List<Str> }
 
-// Code and data are numbered separately, so an address in one means nothing in the other.
-type Section = code | data
-
-// A label is in doubt if it stands alone after data, and no more data comes next. It names code,
-// but may have been meant as the end of that data, so it can only be a target.
-type Place {
-  section: Section,
-  address: Word,
-  is_in_doubt: Bool = false,
-  next_boundary: Word = 0,  // the position of the first boundary that comes after what it names
-}
-
-// The boundaries are the address of each labeled `.word` or `.space`, and then the data's end.
-pub type Labels { places: Map<Text, Place> = Map(), boundaries: List<Word> = [] }
-
-// Some words of data, one after another.
-pub data Span { start: Word, size: Word }
-
+// A label names whatever comes next, so its place has to wait until that's known to be code or
+// data.
 type WaitingLabel { name: Str, line_number: Int }
 
 // What the first pass finds: the statements, and the place of each label.
 type Layout {
   statements: List<Statement> = [],
-  labels: Labels = Labels {},
+  labels: Labels = Labels(),
   waiting_labels: List<WaitingLabel> = [],
   code_size: Int = 0,
   data_size: Int = 0,
@@ -59,8 +44,8 @@ pub fn assemble(source: Str) -> Assembly {
     layout.add_line(index + 1, line) catch mistake { fail mistake.on_line(index + 1) }
   }
 
-  layout.place_waiting_labels(:code, layout.code_size, statement_line: none)
-  layout.labels.boundaries.push(Word(layout.data_size))
+  layout.place_labels_in_code(instruction_line: none)
+  layout.labels.end_data(Word(layout.data_size))
   var assembly = Assembly { program: Program { code: [], memory: [] }, origins: [] }
   for at, statement in layout.statements {
     invariant assembly.program.code.size == instruction_count(layout.statements[..at])
@@ -84,7 +69,8 @@ fn Layout.add_line(edit self, line_number: Int, line: Str) {
 
   var text = syntax.without_comment(line)
   while text.cut(':') is (label, some(rest)) {
-    @add_label(line_number, label.trim())
+    @labels.declare(label.trim())
+    @waiting_labels.push(WaitingLabel { name: label.trim(), line_number })
     text = rest.trim()
   }
 
@@ -93,10 +79,10 @@ fn Layout.add_line(edit self, line_number: Int, line: Str) {
   operands = if arguments.is_empty() { [] } else { arguments.split(',').map(part => part.trim()) }
   statement = Statement { line_number, text, mnemonic, operands }
   if statement.is_data() {
-    @place_waiting_labels(:data, @data_size, line_number)
+    @place_labels_in_data()
     @data_size += statement.data_size()
   } else {
-    @place_waiting_labels(:code, @code_size, line_number)
+    @place_labels_in_code(instruction_line: line_number)
     @code_size += 1
   }
 
@@ -107,31 +93,21 @@ fn Layout.add_line(edit self, line_number: Int, line: Str) {
   @statements.push(statement)
 }
 
-// A label names whatever comes next, so its address has to wait until that's known to be code or
-// data.
-fn Layout.add_label(edit self, line_number: Int, label: Str) {
-  from label
-
-  if not syntax.is_label(label) { fail Mistake { message: "'{label}' can't be a label" } }
-  if @labels.places.has(label) { fail Mistake { message: "'{label}' is defined twice" } }
-  @labels.places[label] = Place { section: :code, address: 0 }
-  @waiting_labels.push(WaitingLabel { name: label, line_number })
+// Gives the waiting labels to the data that's about to be added.
+fn Layout.place_labels_in_data(edit self) {
+  if @waiting_labels.is_empty() { return }
+  block = @labels.start_block(Word(@data_size))
+  for label in @waiting_labels { @labels.place_in_data(label.name, block) }
+  @waiting_labels.clear()
 }
 
-// `statement_line` is the line of the statement that's about to be added, or none at the file's
-// end.
-fn Layout.place_waiting_labels(edit self, section: Section, address: Int, statement_line: Int?) {
-  if section is :data and not @waiting_labels.is_empty() { @labels.boundaries.push(Word(address)) }
-  next_boundary = Word(@labels.boundaries.size)
+// Gives the waiting labels to the instruction that's about to be added, or with no line, to the end
+// of the code.
+fn Layout.place_labels_in_code(edit self, instruction_line: Int?) {
   for label in @waiting_labels {
-    ends_data = section is :code and @statements.last() is some(last) and last.is_data()
-    is_in_doubt = ends_data and label.line_number != statement_line
-    @labels.places[label.name] = Place {
-      section,
-      address: Word(address),
-      is_in_doubt,
-      next_boundary,
-    }
+    follows_data = @statements.last() is some(last) and last.is_data()
+    is_in_doubt = follows_data and label.line_number != instruction_line
+    @labels.place_in_code(label.name, Word(@code_size), is_in_doubt)
   }
 
   @waiting_labels.clear()
@@ -161,7 +137,7 @@ fn Statement.expect_operands(self, count: Int) {
 
 fn Assembly.add(edit self, statement: Statement, labels: Labels, end: Word) {
   match statement.mnemonic {
-    ".word" => for value in statement.operands { @program.memory.push(labels.constant(value)) }
+    ".word" => for value in statement.operands { @program.memory.push(constant(labels, value)) }
     ".space" => @program.memory.grow_by(statement.data_size(), 0)
     else => {
       @program.code.push(statement.encode(labels, end))
@@ -230,8 +206,8 @@ fn Statement.encode(self, labels: Labels, end: Word) -> Instruction {
         state,
         register(@operands[0]),
         operation.apply(
-          state.value_of(labels.operand(@operands[1])),
-          state.value_of(labels.operand(@operands[2])),
+          state.value_of(operand(labels, @operands[1])),
+          state.value_of(operand(labels, @operands[2])),
         ),
       )
     }
@@ -239,7 +215,7 @@ fn Statement.encode(self, labels: Labels, end: Word) -> Instruction {
 
   claim if succeeds and @mnemonic == "mov" {
     every state: Machine {
-      sets(result, state, register(@operands[0]), state.value_of(labels.operand(@operands[1])))
+      sets(result, state, register(@operands[0]), state.value_of(operand(labels, @operands[1])))
     }
   }
 
@@ -253,88 +229,64 @@ fn Statement.encode(self, labels: Labels, end: Word) -> Instruction {
     :compute(operation) => computation(
       operation,
       register(@operands[0]),
-      labels.operand(@operands[1]),
-      labels.operand(@operands[2]),
+      operand(labels, @operands[1]),
+      operand(labels, @operands[2]),
     )
     :move =>
-      computation(:bit_or, register(@operands[0]), labels.operand(@operands[1]), :constant(0))
+      computation(:bit_or, register(@operands[0]), operand(labels, @operands[1]), :constant(0))
     :branch(condition) => Instruction {
-      left: labels.operand(@operands[0]),
-      right: labels.operand(@operands[1]),
-      action: :branch(condition, labels.constant(@operands[2], :code)),
+      left: operand(labels, @operands[0]),
+      right: operand(labels, @operands[1]),
+      action: :branch(condition, constant(labels, @operands[2], :code)),
     }
     :load => {
       into = register(@operands[0])
-      (base, offset) = labels.address(@operands[1])
+      (base, offset) = base_and_offset(labels, @operands[1])
       Instruction { action: :load(into, offset), left: base }
     }
     :store => {
-      value = labels.operand(@operands[0])
-      (base, offset) = labels.address(@operands[1])
+      value = operand(labels, @operands[0])
+      (base, offset) = base_and_offset(labels, @operands[1])
       Instruction { action: :store(offset), left: base, right: value }
     }
-    :jump => Instruction { action: :jump, left: labels.operand(@operands[0], :code) }
+    :jump => Instruction { action: :jump, left: operand(labels, @operands[0], :code) }
     :call => Instruction {
       action: :call(register(@operands[0])),
-      left: labels.operand(@operands[1], :code),
+      left: operand(labels, @operands[1], :code),
     }
-    :output => Instruction { action: :output, left: labels.operand(@operands[0]) }
+    :output => Instruction { action: :output, left: operand(labels, @operands[0]) }
     :halt => Instruction { action: :jump, left: :constant(end) }
   }
 }
 
 // Reads [base], [base+offset] or [base-offset].
-fn Labels.address(self, text: Str) -> (Operand, Word) {
+fn base_and_offset(labels: Labels, text: Str) -> (Operand, Word) {
   inside = text.strip_prefix("[")?.strip_suffix("]")?.trim()
     else fail Mistake { message: "expected an address in brackets, not '{text}'" }
 
   if inside.cut('+') is (base, some(offset)) {
-    return (@operand(base.trim(), :data), @constant(offset.trim(), :data))
+    return (operand(labels, base.trim(), :data), constant(labels, offset.trim(), :data))
   }
 
   // A minus sign at the start belongs to the base.
   if inside.trim_prefix("-").cut('-') is (_, some(offset)) {
     base = inside[..inside.size - offset.size - 1]
-    return (@operand(base.trim(), :data), 0 -% @constant(offset.trim(), :data))
+    return (operand(labels, base.trim(), :data), 0 -% constant(labels, offset.trim(), :data))
   }
 
-  (@operand(inside, :data), 0)
+  (operand(labels, inside, :data), 0)
 }
 
-fn Labels.operand(self, text: Str, used_in: Section? = none) -> Operand {
+fn operand(labels: Labels, text: Str, used_in: Section? = none) -> Operand {
   if syntax.looks_like_register(text) { return :register(register(text)) }
-  :constant(@constant(text, used_in))
+  :constant(constant(labels, text, used_in))
 }
 
 // `used_in` is the section that the constant is an address in, or none if it's just a value.
-fn Labels.constant(self, text: Str, used_in: Section? = none) -> Word {
-  if syntax.is_label(text) {
-    place = @places.get(text) else fail Mistake { message: "'{text}' isn't defined" }
-    if place.is_in_doubt and used_in != :code {
-      fail Mistake {
-        message: "'{text}' could mark the end of the data or name code; "
-          + "write '{text}: .space 0' for the end of the data, "
-          + "or put the label on its instruction's line for code",
-      }
-    }
-
-    if used_in is some(wanted) and place.section != wanted {
-      mismatch = "'{text}' names {place.section.name}, not {wanted.name}"
-      fail Mistake { message: "{mismatch}; a label names whatever comes after it" }
-    }
-
-    return place.address
-  }
-
+fn constant(labels: Labels, text: Str, used_in: Section? = none) -> Word {
+  if syntax.is_label(text) { return labels.address(text, used_in) }
   syntax.parse_number(text)
     else fail Mistake { message: "expected a label or a 32-bit number, not '{text}'" }
-}
-
-// Returns the words from a label on data up to the next labeled data, or the data's end.
-pub fn Labels.span(self, label: Str) -> Span {
-  place = @places.get(label) else fail Mistake { message: "'{label}' isn't defined" }
-  start = @constant(label, :data)
-  Span { start, size: @boundaries[place.next_boundary] - start }
 }
 
 fn register(text: Str) -> Register {

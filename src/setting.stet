@@ -1,6 +1,6 @@
 // A mission's settings, such as `rate=400,-400`, which replace words of a program's data.
 import ./alu { Word }
-import ./assembler { Labels }
+import ./labels { Labels }
 import ./syntax { Mistake }
 
 // `text` is the whole setting, as written.

@@ -1,3 +1,5 @@
+import ./assembler
+
 const source = """
   a: b:  .word 1, 2
   doubt:

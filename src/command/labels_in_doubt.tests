@@ -1,7 +1,7 @@
 // What the command does with a label that could end the data or start the code.
 import server/scenarios { run_command }
-import ../assembler
 import ../examples { table_sum }
+import ../labels { doubt_about }
 import ./harness { lines_of, refused, with_tool }
 
 test "a label that may end the data or start the code isn't taken for a number" with scenarios {
@@ -16,8 +16,7 @@ test "a label that may end the data or start the code isn't taken for a number" 
         "buf_end",
       ),
     )
-    expect run_command("-", input: source)
-      == refused(1, "-:{line_number}: {assembler.doubt_about(label)}")
+    expect run_command("-", input: source) == refused(1, "-:{line_number}: {doubt_about(label)}")
   })
 }
 
