@@ -1,5 +1,6 @@
-import ./reference
 import ./examples
+import ./machine { Instruction, Operand }
+import ./reference
 
 pub fn encoded(line: Str) -> Instruction { assemble(line).program.code[0] }
 
