@@ -4,9 +4,9 @@ import ../recording
 import ../report
 import ./failure { Failure }
 import ./flip_check { FlipCheck, all_flips_passed }
-import ./job { Job }
+import ./job { Execution, Job }
 import ./options { Options }
-import ./sections { Analysis, print_sections, trace_section }
+import ./sections { Analysis, print_sections }
 import ./streams { print }
 
 pub fn examine(options: Options) {
@@ -46,15 +46,17 @@ pub fn examine(options: Options) {
   claim if print never failed and not all_flips_passed() { fails Failure.refuted(_) }
 
   job = Job { name: options.program.text(), path: options.program.path() }
-  execution = job.execute(options.max_cycles)
-  exposures = exposure.measure(execution.assembly.program, execution.run)
+  Execution { assembly, run } = job.execute(options.max_cycles)
+  exposures = exposure.measure(assembly.program, run)
   scores_by_run = [exposure.scores_of(exposures)]
-  analysis = Analysis { exposures, length: execution.run.cycles.size, scores_by_run }
-  print(report.run_summary(execution.run, options.outputs))
-  print_sections(options, analysis, trace: () => trace_section(options, execution))
+  analysis = Analysis { exposures, length: run.cycles.size, scores_by_run }
+  print(report.run_summary(run, options.outputs))
+  print_sections(options, analysis, print_trace: () => {
+    print(report.trace_table(assembly, run, options.from, options.trace))
+  })
 
   // The flips may take far longer than all the rest, so that's printed first.
   var check = FlipCheck()
-  check.add_run(options, execution.assembly.program, execution.run)
+  check.add_run(options, assembly.program, run)
   check.conclude()
 }

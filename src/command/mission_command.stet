@@ -9,9 +9,9 @@ import ../syntax
 import ../totals { Totals }
 import ./failure { Failure }
 import ./flip_check { FlipCheck, all_flips_passed }
-import ./job { Job }
+import ./job { Execution, Job }
 import ./options { Options }
-import ./sections { Analysis, print_sections, trace_section }
+import ./sections { Analysis, print_sections }
 import ./streams { print, read_source }
 
 // What's kept of a mission's runs. Nothing can be printed until the last one has ended, and each
@@ -20,7 +20,7 @@ type Findings {
   totals: Totals = Totals(),
   summaries: Text = "",
   scores_by_run: List<Scores> = [],
-  traces: Text = "",
+  traces: List<Text> = [],
   check: FlipCheck = FlipCheck(),
 }
 
@@ -110,20 +110,21 @@ fn Findings.add(edit self, options: Options, entry: Entry) {
   error_prefix = line_prefix(options, entry.line_number)
   path = program_path(options, entry)
   job = Job { name: entry.file, path, settings: entry.settings, error_prefix }
-  execution = job.execute(options.max_cycles)
-  scores = @totals.add(
-    execution.assembly.program, execution.run, entry.count,
-  ) catch totals.TooLong(_) {
+  Execution { assembly, run } = job.execute(options.max_cycles)
+  scores = @totals.add(assembly.program, run, entry.count) catch totals.TooLong(_) {
     limit = totals.max_length.with_commas()
     fail Failure.bad_mission(
       "{error_prefix}with x{entry.count}, the mission takes more than {limit} cycles"
     )
   }
 
-  @summaries.add(report.entry_summary(entry, execution.run, options.outputs))
+  @summaries.add(report.entry_summary(entry, run, options.outputs))
   @scores_by_run.push(scores)
-  @traces.add(trace_section(options, execution))
-  @check.add_run(options, execution.assembly.program, execution.run, error_prefix)
+  if options.trace > 0 {
+    @traces.push(report.trace_table(assembly, run, options.from, options.trace))
+  }
+
+  @check.add_run(options, assembly.program, run, error_prefix)
 }
 
 fn Findings.print_report(self, options: Options, entries: [Entry]) {
@@ -152,7 +153,10 @@ fn Findings.print_report(self, options: Options, entries: [Entry]) {
 
   print(@summaries)
   print(report.mission_length(@totals.length))
-  print_sections(options, analysis, trace: () => @traces)
+  print_sections(options, analysis, print_trace: () => {
+    for trace in @traces { print(trace) }
+  })
+
   @check.conclude()
 }
 

@@ -6,7 +6,7 @@ import ../mission { Entry }
 import ../report
 import ../scoring { Scores }
 import ../shielding
-import ./job { Execution }
+import ./failure { Failure }
 import ./options { Options, default_shields }
 import ./streams { print }
 
@@ -18,9 +18,9 @@ internal data Analysis {
   entries: [Entry]? = none,  // a mission's line for each run
 }
 
-// `trace` gives what `trace_section` does. It's a function so that a lone program's trace, which
-// may be huge, is only made when its turn comes and isn't kept afterward.
-internal fn print_sections(options: Options, analysis: Analysis, trace: fn() -> Text) {
+// A trace may be huge, so it isn't part of the analysis. A lone program's is only made when
+// `print_trace` is called, and isn't kept afterward.
+internal fn print_sections(options: Options, analysis: Analysis, print_trace: fn() fails Failure) {
   // The registers are chosen by those times and each run's scores, as the user asked.
   claim before choose_shields(given, scores, scores_by_run) {
     given == options
@@ -50,17 +50,11 @@ internal fn print_sections(options: Options, analysis: Analysis, trace: fn() -> 
   shielded = choose_shields(options, scores, analysis.scores_by_run)
   print(report.register_table(analysis.exposures, shielded, analysis.length))
   if options.bits { print(report.bit_table(analysis.exposures)) }
-  print(trace())
+  if options.trace > 0 { print_trace() }
   print(report.shield_summary(scores, shielded))
   if analysis.entries is some(entries) {
     print(report.coverage_by_line(entries, analysis.scores_by_run, shielded))
   }
-}
-
-// It's empty unless the user asked for a trace.
-internal fn trace_section(options: Options, execution: Execution) -> Text {
-  if options.trace == 0 { return "" }
-  report.trace_table(execution.assembly, execution.run, options.from, options.trace)
 }
 
 // `scores` are the totals, and `scores_by_run` has each run's own.
