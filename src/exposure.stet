@@ -1,4 +1,5 @@
 // Adds up how long each register bit was vulnerable, and how long it was harmless.
+import arrays
 import ./alu { word_bits }
 import ./demand { Mask, has_bit }
 import ./liveness { is_vulnerable, live_before }
@@ -18,7 +19,12 @@ pub data Exposure { bits: List<BitTime> }
 pub fn Exposure.score(self) -> Int { @bits.sum(bit => bit.vulnerable) }
 
 pub fn scores_of(exposures: [Exposure]) -> Scores {
-  Scores { by_register: exposures.map(register => register.score()) }
+  require exposures.size == register_count
+  claim every register, score in result.by_register {
+    score == exposures[register].bits.sum(bit => bit.vulnerable)
+  }
+
+  Scores { by_register: arrays.filled_by(register => exposures[register].score()) }
 }
 
 pub spec fn Exposure.accounts_for(self, length: Int) -> Bool {

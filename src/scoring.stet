@@ -2,8 +2,8 @@
 import ./machine { register_count }
 
 // Each register's vulnerable bit-cycles, in one run or in a whole mission.
-pub data Scores { by_register: List<Int> }
-  where by_register.size == register_count, every score in by_register { score >= 0 }
+pub data Scores { by_register: [Int; register_count] }
+  where every score in by_register { score >= 0 }
 
 pub fn Scores.total(self) -> Int { @by_register.sum() }
 

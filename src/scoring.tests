@@ -1,6 +1,8 @@
+import arrays
+
 // Returns these scores for the first registers, and 0 for the others.
 pub fn of_first(scores: [Int]) -> Scores {
-  Scores { by_register: List.filled_by(register_count, register => scores.get(register) else 0) }
+  Scores { by_register: arrays.filled_by(register => scores.get(register) else 0) }
 }
 
 test "some registers cover their own part of the total" {
