@@ -32,7 +32,6 @@ They hold for a mission as they do for a program alone.
 - Samples come only from registers that the program names. A moment with no bit of one kind gives no flip of that kind.
 - A rerun has overrun if it's still running after twice the run's length plus 1,000 cycles, counted from the start of the run. It's counted under the first thing that goes wrong.
 - The same program and options always give the same report. Percentages round down.
-- `--trace` has no limit, so a trace of all of a very long run can run out of memory partway through the report.
 
 ### Reading a mission
 - A field with `=` in it, after the file, is a setting, so `x2=5` sets the label `x2`. A setting's values can't be labels.

@@ -1,12 +1,18 @@
 # mattered
 
-Finds which register bits mattered when, on a processor that radiation can hit. It runs your program
-once, and then walks the run backward to find the bits that could have affected an output, an
-address or a branch. It prints each register's vulnerable bit-cycles, chooses the registers to
-shield, and checks a sample of its verdicts by flipping real bits. It can also choose one set of
-shields for a whole mission of many runs.
+Radiation can flip a bit in a processor's register, and a planetary mission can afford to shield only
+some of its registers. This command tells you which ones most deserve it.
 
-## Running it
+You give it a program for a small invented processor. It runs the program once, and then walks the
+run backward to find the bits that could have affected an output, an address or a branch. It scores
+each register, chooses the ones to shield, and checks a sample of its verdicts by flipping real bits.
+It can also choose one set of shields for a whole [mission](#missions) of many runs.
+
+## Choosing shields for a program
+
+Build the command, and give it a program and the number of registers that you can shield. The
+program is a text file in [the processor's assembly language](#the-processor), or `-` for standard
+input. Here and below, a line of three dots stands for lines that are left out.
 
     $ stet build -o mattered
     $ ./mattered examples/telemetry.asm --protect 3
@@ -34,9 +40,14 @@ shields for a whole mission of many runs.
     harmless      100        100             0        0        0
     vulnerable     98         16            67       15        0
 
-*Harmless* is a promise. *Vulnerable* means that a flip might do harm, so a score is an upper bound,
-and some registers' bounds are looser than others'. Both words are about this one run, with the data
-that it had.
+A *bit-cycle* is one bit for one cycle, and a register's *score* is the number of its bit-cycles that
+were vulnerable. The "Protect" line is the answer: here r1, r2 and r3 have the highest scores. Of
+registers with the same score, the lowest number is chosen first. The last table shows what happened
+when the program was run again with one bit flipped.
+
+*Harmless* is a promise that a flip there can't change the output. *Vulnerable* means that a flip
+might do harm, so a score is an upper bound, and some registers' bounds are looser than others'. Both
+words are about this one run, with the data that it had.
 
 To see when each bit mattered, trace some cycles. Here only 8 bits of r1 reach the output:
 
@@ -49,11 +60,13 @@ To see when each bit mattered, trace some cycles. Here only 8 bits of r1 reach t
         3     4  out r2            r2=ffffffff
     ...
 
+### Options
+
 | Option | What it does | Default |
 |-|-|-|
 | `-p N`, `--protect N` | Shields at most N registers | 4 |
-| `--cover P` | In place of `--protect`, takes the highest scores first until P% of every run is covered, as below | |
-| `--mission` | Reads the file as a mission, as below | |
+| `--cover P` | In place of `--protect`, takes the highest scores first until P% of every run is [covered](#covering-a-share) | |
+| `--mission` | Reads the file as a [mission](#missions) | |
 | `--samples N` | Flips a harmless bit and a vulnerable one at each of N random moments. N is at most 1,000,000 | 100 |
 | `--seed N` | Draws other samples | 1 |
 | `--bits` | Lists the vulnerable and harmless cycles of all 512 bits | |
@@ -64,14 +77,16 @@ To see when each bit mattered, trace some cycles. Here only 8 bits of r1 reach t
 An option that takes a value is a bad option if it's given twice, even with the same value, or once as
 `-p` and once as `--protect`. One that takes no value may be repeated.
 
-It exits with 1 if the program is malformed, has no instruction, crashes or runs too long, 2 for a bad
-option or an unreadable file, 3 if the report couldn't be written, and 4 if a flip marked harmless did
-harm. It exits with 102 if memory runs out, and with 141 if its output is a pipe that closes.
+### Exit codes
 
-A run takes 12 bytes of memory a cycle, a trace about 300 for each cycle in it, and a sample about
-130 bytes. Analyzing 95 million cycles took 2.5 seconds. Each sampled flip copies the data and reruns
-the rest of the program, so the default samples added 13 seconds, on four cores. Large data slows every
-sampled flip, however short the run is: with the most data, 10,000 samples of 2 cycles took 25 seconds.
+| Code | When |
+|-|-|
+| 1 | The program is malformed, has no instruction, crashes or runs too long, or a mission breaks its rules |
+| 2 | An option is bad, or a file can't be read |
+| 3 | The report couldn't be written |
+| 4 | A flip that was marked harmless did harm |
+| 102 | Memory ran out |
+| 141 | The output is a pipe that closed |
 
 ## Missions
 
@@ -101,31 +116,21 @@ With `--mission`, the file (or `-`) has a run on each line, and the shields are 
 
 Comments, blank lines and line endings are as in a program. Spaces or tabs separate a line's fields:
 
-1. A program's file, relative to the mission's folder, or for `-`, to the current one. It may be
-   outside that folder, so a mission can name any file that you can read. A mission that's reached
-   through a link uses the link's folder, and not that of the file that it leads to.
-2. Optionally `xN`, how many times the run happens, from 1 to 1,000,000,000. It's emulated once.
-3. Any settings, as `label=1,2`. Each replaces words of data before the run, from that label on, with
-   numbers that are written as in a program. The label has to name data, and the numbers have to fit
-   before the next labeled `.word` or `.space`, or the data's end. Code doesn't end that room, so a
-   number too many can replace unlabeled data beyond some code. A line can't set a word twice.
+1. First comes a program's file, relative to the mission's folder, or for `-`, to the current one. It
+   may be outside that folder, so a mission can name any file that you can read.
+2. Next may come `xN`, which says how many times the run happens. It's emulated only once.
+3. Last come any settings, such as `label=1,2`. Each replaces words of data before the run, from that
+   label on, with numbers that are written as in a program. The label has to name data, and the numbers
+   have to fit before the next labeled `.word` or `.space`, or the data's end. Code doesn't end that
+   room, so a number too many can replace unlabeled data beyond some code. A line can't set a word twice.
 
-Every run starts afresh, and each line reads its program afresh. So a file that changes during a
-mission may be counted in both versions. A mission has at least one run, and its length, the sum of
-each run's cycles times its count, is at most 1,000,000,000,000,000.
+A mission has at least one run, and every run starts afresh. An error about a line begins with the
+mission's file and line, as in `m.txt:2:`.
 
 The table of registers, `--bits` and the choice count each run as often as it happens. After the
 choice comes the share of each run's own vulnerable bit-cycles that it covers. `--outputs`,
 `--max-cycles`, `--samples` and `--seed` apply to each line's run as if it were alone, and the last
 table adds up all the flips. `--trace` needs a mission of one run, with any count.
-
-The exit codes are as above, and a mission that breaks these rules exits with 1. An error about a
-line begins with the mission's file and line, as in `m.txt:2:`. The report escapes control characters
-and direction marks in a file's name as errors do, as in `e\x1b[2J.asm`.
-
-A mission needs the memory of its largest run, and for each line, a few hundred bytes and its
-settings. Eight runs of up to 96 million cycles took 1.6 GB, about as much as one. Nothing is printed
-until the last run has ended, so with `--outputs`, the text of all the outputs is held until then too.
 
 ## Covering a share
 
@@ -185,8 +190,10 @@ A line ends with LF, CR LF or a CR alone, in any mixture. CR LF is one ending.
 
 A program needs at least one instruction, which may be `halt`. Comments, labels and data don't count.
 
-Code and data have separate memories, addressed by word, of up to 16,777,216 words each. The data
-memory is just what the program declares, and an address outside it is a crash.
+Code and data have separate memories, addressed by word. The data memory is just what the program
+declares, and an address outside it is a crash.
+
+### Labels
 
 A label names whatever comes after it, or the end of the code if nothing does. One that's the target
 of a branch, `jmp` or `call` has to name code, and one in brackets has to name data. Anywhere else, a
@@ -216,13 +223,12 @@ for one in the code, with no warning.
 
 ## What's proved
 
-The proofs are about the processor as src/machine.stet and src/alu.stet define it. They cover the
-calls that return, so they don't rule out a panic or running out of memory.
+The proofs are about the processor as src/machine.stet and src/alu.stet define it. They start from the
+program, mission and options as they were read, and end with the times and the choice that the report
+is given. They cover the calls that return, so they don't rule out a panic or running out of memory.
+Whatever isn't in this section is at most [tested](#whats-only-tested).
 
-The rules below start from the program, mission and options as they were read, and end with the
-times and the choice that the report is given. Reading those inputs, finding a mission's files and
-writing the report, with its percentages, are only tested. It's also only tested that valid input
-gets a report and not an error.
+### The analysis
 
 - **The recorded run is the real one.** Its cycles and outputs are those that the program gives,
   from its start until it stops. A program is only said to crash in the cycle in which it does, and
@@ -234,79 +240,125 @@ gets a report and not an error.
 - **Overwritten values and masked bits are harmless.** A register is harmless from any moment after
   which nothing reads it until it's overwritten or the run ends. If it's only read by `and` or `or`
   with a mask on the right, the bits that every such mask removes are harmless
-  (`overwritten_value_is_harmless` and `masked_bits_are_harmless`). Following that back through
-  other registers, shifts and memory is only tested.
+  (`overwritten_value_is_harmless` and `masked_bits_are_harmless` in src/liveness.stet).
 - **The times add up.** A bit's vulnerable time is the number of cycles before which the walk marks it
   vulnerable, and its harmless time is the rest of the run (`measure` in src/exposure.stet).
+
+### The choice and the check
+
 - **The best registers are chosen.** A register's score is the total of its bits' vulnerable times, and
   no unprotected register scores higher than a chosen one. Without `--cover`, as many are chosen as
   `--protect` allows, except that a register that scores 0 never is (`choose` in src/shielding.stet,
-  and `examine` in src/main.stet).
+  and src/command/sections.stet).
 - **`--cover P` covers every run.** The chosen registers hold at least P% of the vulnerable bit-cycles
   of the program's run, or of each line's run in a mission. No smaller set of the highest-scoring
-  registers does that, though in a mission some other smaller set may (`choose` in src/cover.stet, and
-  `choose_shields` in src/main.stet). Which of several equally small sets is chosen is only tested.
+  registers does that, though in a mission some other smaller set may (`choose` in src/cover.stet).
 - **The check really flips bits.** Each sampled flip is marked harmless or vulnerable as the walk marked
   its bit. It counts as unchanged exactly when the program, with just that bit flipped, gives the
   recorded outputs and stops within twice the run's length plus 1,000 cycles (`sample` and `try_all` in
-  src/injection.stet). If a flip marked harmless does harm, the command exits with 4, or with another
-  error if it couldn't write the report. That any flips are drawn, how many and from where, is only
-  tested. So is telling the three kinds of harm apart.
+  src/injection.stet). If a flip marked harmless does harm in a program that's run alone, the command
+  exits with 4, or with another error if it couldn't write the report.
+
+### The program and the options
+
 - **A program that crashes, runs too long, doesn't assemble or assembles to no instruction gets no
-  report.** Nothing of the report is printed, and the command exits with 1. That the assembler refuses
-  every malformed program is only tested.
+  report.** Nothing of the report is printed, and the command exits with 1 (src/command/job.stet and
+  src/command/lone_command.stet).
 - **Too many samples get no report.** The command never starts on a program with more than
-  1,000,000 samples to draw (`main` in src/main.stet). That it allows up to that many, and its error
-  for more, are only tested.
+  1,000,000 samples to draw (`main` in src/main.stet).
 - **The assembler's rewrites keep an instruction's meaning,** whatever the registers hold. `mov`
   copies, `halt` jumps to where the program stops, and an operation gives the same result when it's
-  rewritten, as `xor r1, r1, r1`, `and r1, 0xff, r2` and `rem r1, r2, 256` are (src/assembler.stet).
+  rewritten, as `xor r1, r1, r1`, `and r1, 0xff, r2` and `rem r1, r2, 256` are (src/encoding.stet and
+  src/rewriting.stet).
 - **A mask or shift is the same if it's written as arithmetic.** Given its operands, `rem`, `div` or
   `mul` of a register by a constant power of two becomes the very instruction that the matching `and`,
-  `shr` or `shl` does (`arithmetic_is_mask_or_shift` in src/assembler.stet). That the two texts get the
-  same report, and that other constants are left alone, are only tested.
+  `shr` or `shl` does (`arithmetic_is_mask_or_shift` in src/rewriting.stet).
+
+### A mission
+
 - **A mission's times are the sums of its runs'.** Each bit's vulnerable time is the sum of each run's
   count times that bit's time in the run alone, and its harmless time is the rest of the mission's
   length. A mission is refused as too long exactly when it passes 1,000,000,000,000,000 cycles
   (`Totals` in src/totals.stet).
 - **Every mission line that was read is counted.** Each adds one real run, with its count, from a newly
   assembled program and the line's settings. The registers are chosen as above, with their totals as
-  their scores (src/mission_command.stet). That no line is skipped or misread is only tested.
+  their scores (src/command/mission_command.stet).
 - **Settings change just their words.** If a line's settings are accepted, each one's numbers are all
   in the data, within the words that were found for its label, and every other word is as declared
-  (`apply` in src/setting.stet). Finding those words, and which settings are refused, are only tested.
+  (`apply` in src/setting.stet).
 - **A mission with a line that fails gets no report.** Nothing is printed until every line has been run.
   If a line's program doesn't assemble, assembles to no instruction, crashes or runs too long, a
-  setting is refused, or the mission is too long, the command exits with 1. That every badly written
-  line is refused is only tested.
+  setting is refused, or the mission is too long, the command exits with 1.
 - **Each of a mission's runs is checked.** Its flips are sampled as if it were alone, and the command
-  only succeeds if none that was marked harmless does harm. Adding up the flips, and which line the
-  error names, are only tested.
+  only succeeds if none that was marked harmless does harm.
 
 ## What's only tested
 
-- That the assembler and the processor do what the table above says: which instruction each name
-  stands for, what it computes, and how operands, labels and data are read. They're compared with a
-  plain processor that runs the text and shares no code with them (src/reference.tests), on edge
-  values and generated programs.
-- That a label in doubt is never used as a number or a data address. Each kind of use is tried with
-  the label on every line of generated programs, against a plain reading of the rule.
-- That the kind of line ending never changes the report, or the line that an error gives. Generated
+Tests check each of these on examples or on generated input, but no proof covers them.
+
+### Reading the input
+
+- Valid input gets a report, and not an error.
+- The assembler and the processor do what [the table of instructions](#the-processor) says: which
+  instruction each name stands for, what it computes, and how operands, labels and data are read.
+  They're compared with a plain processor that runs the text and shares no code with them
+  (src/reference.tests), on edge values and generated programs.
+- Every malformed program is refused.
+- A label in doubt is never used as a number or a data address. Each kind of use is tried with the
+  label on every line of generated programs, against a plain reading of the rule.
+- The kind of line ending never changes the report, or the line that an error gives. Generated
   mixtures of endings are compared with the same lines joined by LF.
-- Which programs are malformed, the wording of errors, and exit codes 2 and 3.
-- That an option with a value is refused if it's given twice.
-- That the assembler moves a constant mask to the right, and that `xor r1, r1, r1` reads nothing.
-- That the walk finds more bits harmless than is proved above, as in sums, shifts, comparisons and
-  memory.
-- The text of the report. Its times, scores and choice are compared with a count of every bit in
-  every cycle of generated programs.
-- That a setting does what writing its numbers into the source would. Generated missions are compared
-  with their programs run alone in that way, in every bit's times, the choice and each line's share.
-- That control characters in a file's name are escaped.
-- That ties go to the lower register, unless another saves a shield with `--cover`.
+- The options are read as described. One with a value is refused if it's given twice. Up to 1,000,000
+  samples are allowed, and the error for more gives that limit.
+- No line of a mission is skipped or misread, every badly written one is refused, and each line's
+  program is found in the right folder.
+- The right words are found for a setting's label, and the right settings are refused. A setting does
+  what writing its numbers into the source would. Generated missions are compared with their programs
+  run alone in that way, in every bit's times, the choice and each line's share.
+
+### The analysis, the choice and the flips
+
+- The walk finds more bits harmless than is proved, as in sums, shifts and comparisons. It follows an
+  overwritten value or a masked bit back through other registers, shifts and memory.
+- The assembler moves a constant mask to the right, and `xor r1, r1, r1` reads nothing.
+- A program gets the same report if a mask or shift is written as arithmetic, and arithmetic with other
+  constants is left alone.
+- Ties go to the lower register, unless another saves a shield with `--cover`. Of several equally
+  small sets, `--cover` takes the one with the lowest numbers.
+- Flips are drawn at all, in the right number and from the right bits, and the three kinds of harm are
+  told apart.
+- A mission's flips are added up, and its error names the first line in which a harmless flip did harm.
+
+### Writing the output
+
+- The text of the report is right, with its percentages. Its times, scores and choice are compared
+  with a count of every bit in every cycle of generated programs.
+- Errors have the right wording, and exit codes 2 and 3 are given when they should be.
+- Control characters in a file's name are escaped.
 
 ## What's checked as it runs
 
-- The sampled flips check the analysis again each time the command runs.
-- The command panics if the run that's replayed up to a flip gives a wrong output, crashes or stops
-  early.
+The sampled flips check the analysis again each time the command runs. The command panics if the run
+that's replayed up to a flip gives a wrong output, crashes or stops early.
+
+## Limits and timings
+
+- Code and data can each have up to 16,777,216 words.
+- A mission's count is from 1 to 1,000,000,000. Its length, which is the sum of each run's cycles times
+  its count, is at most 1,000,000,000,000,000.
+- A run takes 12 bytes of memory a cycle, a trace about 300 for each cycle in it, and a sample about
+  130 bytes. `--trace` has no limit, so a trace of all of a very long run can run out of memory partway
+  through the report.
+- Analyzing 95 million cycles took 2.5 seconds. Each sampled flip copies the data and reruns the rest
+  of the program, so the default samples added 13 seconds, on four cores.
+- Large data slows every sampled flip, however short the run is. With the most data, 10,000 samples of
+  2 cycles took 25 seconds.
+- A mission needs the memory of its largest run, and for each line, a few hundred bytes and its
+  settings. Eight runs of up to 96 million cycles took 1.6 GB, about as much as one. Nothing is printed
+  until the last run has ended, so with `--outputs`, the text of all the outputs is held until then too.
+- Each line of a mission reads its program afresh, so a file that changes during a mission may be
+  counted in both versions.
+- A mission that's reached through a link uses the link's folder, and not that of the file that it
+  leads to.
+- A mission's report escapes control characters and direction marks in a file's name as errors do, as
+  in `e\x1b[2J.asm`.

@@ -11,19 +11,31 @@ expect_text out '10 outputs: 125 129 146 164 176 159 138 121 176 29885'
 expect_exit 0 "$PROGRAM" - < "$examples/sieve.asm"
 expect_text out '1 output: 78498'
 
-# The mission in README.md runs as shown. In what's shown, a line of three dots stands for any lines.
-sed -n '/^    \$ cat examples\/surface.txt/,/^[^ ]/p' "$examples/../README.md" |
-  sed -n 's/^    //p' | grep -v -e '^\$ ' -e '^\.\.\.$' > shown
-expect_text shown 'The mission takes'
-expect_exit 0 "$PROGRAM" --mission "$examples/surface.txt"
-cat "$examples/surface.txt" out | grep -xF -f shown | diff shown -
+# Checks that the file out has the lines that README.md shows after a command, in the same order.
+# The command is given as a pattern. In what's shown, a line of three dots stands for any lines.
+expect_as_shown() {
+  sed -n "/^    \\$ .*$1\$/,/^[^ ]/p" "$examples/../README.md" | sed 1d |
+    sed -n -e '/^    \$ /q' -e 's/^    //p' | grep -v '^\.\.\.$' > shown
+  [ -s shown ] || { echo "README.md shows nothing after '$1'"; exit 1; }
+  grep -xF -f shown out | diff shown -
+}
 
-# So does its example of --cover.
-sed -n '/^    \$ .* --cover 60$/,/^[^ ]/p' "$examples/../README.md" |
-  sed -n 's/^    //p' | grep -v -e '^\$ ' -e '^\.\.\.$' > shown
-expect_text shown 'Protect'
+expect_exit 0 "$PROGRAM" "$examples/telemetry.asm" --protect 3
+expect_as_shown 'telemetry.asm --protect 3'
+
+printf 'mov r1, 0xabcd\nshr r2, r1, 4\nand r2, r2, 0xff\nout r2\n' | expect_exit 0 "$PROGRAM" - --trace 4
+expect_as_shown '--trace 4'
+
+expect_exit 0 cat "$examples/surface.txt"
+expect_as_shown 'cat examples.surface.txt'
+
+expect_exit 0 "$PROGRAM" --mission "$examples/surface.txt"
+expect_as_shown '--mission examples.surface.txt'
+expect_text shown 'The mission takes'
+
 expect_exit 0 "$PROGRAM" --mission "$examples/surface.txt" --cover 60
-grep -xF -f shown out | diff shown -
+expect_as_shown '--cover 60'
+expect_text shown 'Protect'
 
 # A mission's programs may be outside its folder, by any route.
 mkdir fly
