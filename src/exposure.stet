@@ -1,5 +1,4 @@
 // Adds up how long each register bit was vulnerable, and how long it was harmless.
-import arrays
 import ./alu { word_bits }
 import ./demand { Mask, has_bit }
 import ./liveness { is_vulnerable, live_before }
@@ -24,7 +23,9 @@ pub fn scores_of(exposures: [Exposure]) -> Scores {
     score == exposures[register].bits.sum(bit => bit.vulnerable)
   }
 
-  Scores { by_register: arrays.filled_by(register => exposures[register].score()) }
+  var by_register = [0; register_count]
+  for register, exposure in exposures { by_register[register] = exposure.score() }
+  Scores { by_register }
 }
 
 pub spec fn Exposure.accounts_for(self, length: Int) -> Bool {

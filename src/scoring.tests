@@ -1,8 +1,8 @@
-import arrays
-
 // Returns these scores for the first registers, and 0 for the others.
 pub fn of_first(scores: [Int]) -> Scores {
-  Scores { by_register: arrays.filled_by(register => scores.get(register) else 0) }
+  var by_register = [0; register_count]
+  for register, score in scores { by_register[register] = score }
+  Scores { by_register }
 }
 
 test "some registers cover their own part of the total" {
