@@ -45,8 +45,9 @@ fn Layout.add_line(edit self, line_number: Int, line: Str) {
 
   var text = syntax.without_comment(line)
   while text.cut(':') is (label, some(rest)) {
-    @labels.declare(label.trim())
-    @waiting_labels.push(WaitingLabel { name: label.trim(), line_number })
+    name = label.trim()
+    @labels.declare(name)
+    @waiting_labels.push(WaitingLabel { name, line_number })
     text = rest.trim()
   }
 
